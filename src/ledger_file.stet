@@ -1,0 +1,167 @@
+// Reads a ledger from CSV. A row that's in any doubt is refused, since a misread amount would make
+// the search confidently wrong.
+import csv
+import printf
+import time { Date }
+import unicode
+import ./ledger { Discount, Document, Kind, Ledger, Money, Payment }
+
+type Percent = Decimal(4)
+
+// The search adds and subtracts a few totals of this size, in 64 bits of cents.
+const max_total: Money = 10_000_000_000_000_000
+
+const required_columns: List<Text> = ["type", "reference", "date", "amount"]
+
+pub table Problem    | message: Str {
+  bad_type           | "the type has to be invoice, credit note or payment"
+  no_reference       | "the reference is blank"
+  bad_reference      | "the reference has a control character in it"
+  repeated_reference | "that document is already listed, and mustn't be counted twice"
+  bad_date           | "the date has to be a real one, written like 2026-03-31"
+  bad_amount         | "the amount has to be written like 1234.50 or 1,234.50"
+  zero_amount        | "the amount is zero"
+  negative_invoice   | "an invoice can't be negative, so list it as a credit note"
+  mixed_signs        | "the sign differs from earlier rows of this type, so it may be a reversal"
+  too_large          | "the amounts are too large to add up"
+  bad_discount       | "the discount has to be written like 2% or 12.50, and be below the amount"
+  bad_deadline       | "a discount needs a discount_by date, written like 2026-03-31"
+  deadline_alone     | "there's a discount_by date but no discount"
+  misplaced_discount | "only an invoice can have a discount"
+}
+
+pub type Error =
+  | not_csv(csv.ParseError)
+  | missing_column(Text)
+  | bad_row(line: Int, problem: Problem)
+  | no_documents
+  | no_payments
+
+pub fn Error.message(self) -> Text {
+  match self {
+    :not_csv(reason) => "{reason}"
+    :missing_column(name) => "the first line has to name a column \"{name}\""
+    :bad_row(line, problem) => "line {line}: {problem.message}"
+    :no_documents => "there are no invoices or credit notes"
+    :no_payments => "there are no payments"
+  }
+}
+
+type RowType = document(Kind) | payment
+
+table row_type(word: Str) -> RowType? {
+  "invoice"                                  => :document(:invoice)
+  "credit note" or "credit_note" or "credit" => :document(:credit_note)
+  "payment"                                  => :payment
+  else                                       => none
+}
+
+// The rows so far, and what's needed to check the next against them.
+type Rows {
+  ledger: Ledger = Ledger { documents: [], payments: [] },
+  references: Set<(Kind, Text)> = Set(),
+  is_negative: Map<RowType, Bool> = Map(),
+  total: Money = 0,
+}
+
+// Returns the documents and the payments, each oldest first.
+pub fn parse(text: Str) -> Ledger {
+  var rows = read_rows(text) catch csv.ParseError(reason) { fail Error.not_csv(reason) }
+  if rows.ledger.documents.is_empty() { fail Error.no_documents }
+  if rows.ledger.payments.is_empty() { fail Error.no_payments }
+
+  rows.ledger.documents.sort_by(document => document.date)
+  rows.ledger.payments.sort_by(payment => payment.date)
+  rows.ledger
+}
+
+fn read_rows(text: Str) -> Rows {
+  var reader = csv.named_reader(text, csv.guess_separator(text)), rows = Rows {}
+  reader.rename_columns(name => name.trim().lower_ascii().replace(" ", "_"))
+  for name in required_columns {
+    if not reader.names.has(name) { fail Error.missing_column(name) }
+  }
+
+  while reader.next() {
+    // A spreadsheet saves an empty row as a line of commas.
+    if reader.row.all(each => each.is_blank()) { continue }
+    rows.add(reader) catch problem { fail Error.bad_row(reader.line, problem) }
+  }
+
+  rows
+}
+
+// The discount columns are optional, and read as blank if the file has none.
+fn cell(row: csv.Reader, column: Str) -> Text { unicode.trim(row.get(column) else "") }
+
+fn Rows.add(edit self, row: csv.Reader) {
+  type_of_row = row_type(cell(row, "type").lower_ascii()) else fail Problem.bad_type
+  reference = cell(row, "reference")
+  if reference.is_empty() { fail Problem.no_reference }
+  if printf.replace_control_chars(reference) != reference { fail Problem.bad_reference }
+
+  date = Date.parse(cell(row, "date")) else fail Problem.bad_date
+  amount = @take_amount(type_of_row, cell(row, "amount"))
+  discount = parse_discount(amount, cell(row, "discount"), cell(row, "discount_by"))
+  if discount is not none and type_of_row != :document(:invoice) { fail Problem.misplaced_discount }
+
+  match type_of_row {
+    :payment => @ledger.payments.push(Payment { reference, date, amount })
+    :document(kind) => {
+      if not @references.add((kind, unicode.name_key(reference))) {
+        fail Problem.repeated_reference
+      }
+
+      @ledger.documents.push(Document { kind, reference, date, amount, discount })
+    }
+  }
+}
+
+// Returns the amount without its sign. Some statements show credit notes and payments as negative,
+// and some don't, so either will do if the file keeps to it.
+fn Rows.take_amount(edit self, type_of_row: RowType, text: Str) -> Money {
+  written = parse_money(text) else fail Problem.bad_amount
+  if written == 0 { fail Problem.zero_amount }
+  if written < -max_total or written > max_total { fail Problem.too_large }
+
+  is_negative = written < 0
+  if is_negative and type_of_row == :document(:invoice) { fail Problem.negative_invoice }
+  if @is_negative.get_or_insert(type_of_row, is_negative) != is_negative {
+    fail Problem.mixed_signs
+  }
+
+  @total += written.abs()
+  if @total > max_total { fail Problem.too_large }
+  written.abs()
+}
+
+// This is stricter than `Money.read`. 12,50 isn't 1250, 1.500 may mean 1500, and 1E+11 is what a
+// spreadsheet writes once it has dropped some digits.
+fn parse_money(text: Str) -> Money? {
+  if text.bytes.any(byte => byte.is_letter()) { return none }
+  if text.cut('.') is (_, some(decimals)) and decimals.size > 2 { return none }
+  plain = text.replace(",", "")
+  if text != plain and text != plain.with_commas() { return none }
+  Money.read(plain)
+}
+
+fn parse_discount(full: Money, text: Str, deadline_text: Str) -> Discount? {
+  if text.is_empty() {
+    if not deadline_text.is_empty() { fail Problem.deadline_alone }
+    return none
+  }
+
+  amount = discount_amount(full, text) else fail Problem.bad_discount
+  if amount < 0 or amount >= full { fail Problem.bad_discount }
+  if amount == 0 { return none }
+
+  deadline = Date.parse(deadline_text) else fail Problem.bad_deadline
+  Discount { amount, deadline }
+}
+
+fn discount_amount(full: Money, text: Str) -> Money? {
+  digits = text.strip_suffix("%") else return parse_money(text)
+  percent = try Percent.read(digits.trim())
+  if percent < 0 { return none }
+  full.mul_div_decimal(percent, Percent(100), :half_up)
+}

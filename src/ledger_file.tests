@@ -1,0 +1,88 @@
+const header = "type,reference,date,amount,discount,discount_by\n"
+const a_payment = "payment,P,2026-03-10,5,,\n"
+
+fn with_rows(rows: Str) -> Ledger { parse("{header}{rows}\n{a_payment}") }
+
+fn amount_of(text: Str) -> Money {
+  with_rows("invoice,A,2026-03-01,{text},,").documents[0].amount
+}
+
+fn discount_of(amount: Str, discount: Str) -> Money? {
+  with_rows("invoice,A,2026-03-01,{amount},{discount},2026-03-11").documents[0].discount?.amount
+}
+
+test "documents and payments are read, oldest first" {
+  read = with_rows("""
+    Credit Note,C,2026-03-05,-20,,
+    ,,,,,
+    payment,Q,2026-04-01,7.5,,
+    invoice, A ,2026-03-01,100.00,2%,2026-03-11
+    """)
+  expect read.documents.map(each => "{each.reference} {each.date} {each.signed_amount()}")
+    == ["A 2026-03-01 100.00", "C 2026-03-05 -20.00"]
+  expect read.documents[0].discount is some(terms) and "{terms.deadline}" == "2026-03-11"
+  expect read.payments.map(each => "{each.reference} {each.amount}") == ["P 5.00", "Q 7.50"]
+}
+
+test "columns are found by name, and others are ignored" {
+  read = parse(
+    "\u{feff}Amount;Note;Date;Reference;Type\r\n1.5;x;2026-03-01;A;invoice\r\n"
+      + "-2;;2026-03-02;P;payment\r\n"
+  )
+  expect read.documents[0].amount == 1.5 and read.payments[0].amount == 2
+}
+
+test "commas may separate thousands" {
+  expect amount_of(`"1,234,567.5"`) == 1_234_567.5
+  expect amount_of(`"1,234"`) == 1234
+}
+
+test "an amount that's in doubt is refused" {
+  text = each("", `"12,50"`, `"1.234,50"`, "1.005", "1.500", "1e3", "$5", "(5)", "5-", "--5")
+  expect amount_of(text) fails :bad_row(2, :bad_amount)
+}
+
+test "a percentage is rounded to the nearest cent, and a half goes up" {
+  expect discount_of("100.25", "2%") == 2.01
+  expect discount_of("100.24", "2 %") == 2
+  expect discount_of("1000", "1.125%") == 11.25
+  expect discount_of("100", "1.75") == 1.75
+  expect discount_of("0.10", "2%") is none
+}
+
+test "a bad row is refused with its line" {
+  (row, problem) = each(
+    ("quote,B,2026-03-01,5,,", Problem.bad_type),
+    ("invoice, ,2026-03-01,5,,", Problem.no_reference),
+    ("invoice,B\x1b[2J,2026-03-01,5,,", Problem.bad_reference),
+    ("invoice, a,2026-03-02,6,,", Problem.repeated_reference),
+    ("invoice,B,2026-02-30,5,,", Problem.bad_date),
+    ("invoice,B,2026-03-01,0.00,,", Problem.zero_amount),
+    ("invoice,B,2026-03-01,-5,,", Problem.negative_invoice),
+    ("credit,D,2026-03-01,-5,,", Problem.mixed_signs),
+    ("invoice,B,2026-03-01,10000000000000000,,", Problem.too_large),
+    ("payment,B,2026-03-01,-92233720368547758.08,,", Problem.too_large),
+    ("invoice,B,2026-03-01,5,100%,2026-03-11", Problem.bad_discount),
+    ("invoice,B,2026-03-01,5,-0.01%,2026-03-11", Problem.bad_discount),
+    ("invoice,B,2026-03-01,5,5,2026-03-11", Problem.bad_discount),
+    ("invoice,B,2026-03-01,5,2%,", Problem.bad_deadline),
+    ("invoice,B,2026-03-01,5,,2026-03-11", Problem.deadline_alone),
+    ("credit,D,2026-03-01,5,2%,2026-03-11", Problem.misplaced_discount),
+  )
+
+  // An invoice and a credit note may share a number.
+  earlier = "invoice,A,2026-03-01,5,,\ncredit,A,2026-03-01,5,,\n"
+  expect with_rows(earlier + row) fails :bad_row(4, found) and found == problem
+}
+
+test "a file needs its columns, a document and a payment" {
+  expect parse("") fails :missing_column("type")
+  expect parse("type,reference,date\n") fails :missing_column("amount")
+  expect parse(header + a_payment) fails :no_documents
+  expect parse(header + "invoice,A,2026-03-01,5,,") fails :no_payments
+  expect with_rows("invoice,A,2026-03-01,1,234.50,,") fails :not_csv(_)
+}
+
+test "no amount or discount causes a panic" (amount: Text, discount: Text) {
+  _ = with_rows("invoice,A,2026-03-01,{amount},{discount},2026-03-11") catch _ { return }
+}

@@ -1,0 +1,21 @@
+// Short ways to write documents and payments in tests. Every date is a day of March 2026.
+import time { Date }
+import ./ledger { Discount, Document, Money, Payment }
+
+pub fn march(day: Int) -> Date { Date.of(2026, 3, day) else panic("March has no day {day}") }
+
+pub fn invoice(reference: Str, amount: Money) -> Document {
+  Document { kind: :invoice, reference, date: march(1), amount }
+}
+
+pub fn credit_note(reference: Str, amount: Money) -> Document {
+  Document { kind: :credit_note, reference, date: march(1), amount }
+}
+
+pub fn with_discount(document: Document, amount: Money, deadline: Int) -> Document {
+  Document { ..document, discount: Discount { amount, deadline: march(deadline) } }
+}
+
+pub fn payment_on_10th(amount: Money) -> Payment {
+  Payment { reference: "PAY", date: march(10), amount }
+}
