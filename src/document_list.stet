@@ -3,7 +3,7 @@ import extra/term_ui as ui
 import extra/tui { Style }
 import ./inquiry { Inquiry }
 import ./ledger { Document, Payment, money_text }
-import ./question { earned_discount, share }
+import ./question { Mark, earned_discount, share }
 import ./search { Standing }
 
 table heading(standing: Standing) -> (Str, tui.Color) {
@@ -13,7 +13,23 @@ table heading(standing: Standing) -> (Str, tui.Color) {
   :unknown  => ("Not known", :cyan)
 }
 
-data Cells { cursor: Text = "", reference: Text, date: Text, amount: Text, note: Text, share: Text }
+table mark_text(mark: Mark) -> Str {
+  :unmarked          => ""
+  :pinned            => "pinned"
+  :pinned_in_full    => "pin full"
+  :pinned_discounted => "pin disc"
+  :excluded          => "excluded"
+}
+
+data Cells {
+  cursor: Text = "",
+  mark: Text = "",
+  reference: Text,
+  date: Text,
+  amount: Text,
+  note: Text,
+  share: Text,
+}
 
 // Takes the position in the ledger of the document under the cursor, and returns its new value.
 pub fn show(inquiry: Inquiry, cursor: Size) -> Size {
@@ -24,6 +40,7 @@ pub fn show(inquiry: Inquiry, cursor: Size) -> Size {
     document = inquiry.question.items[at].document
     Cells {
       cursor: if at == cursor { ">" } else { "" },
+      mark: mark_text(inquiry.question.items[at].mark),
       reference: document.reference,
       date: "{document.date}",
       amount: money_text(document.signed_amount()),
@@ -89,6 +106,7 @@ fn Widths.of(rows: [Cells]) -> Widths {
 fn draw_row(cells: Cells, widths: Widths, style: Style) {
   ui.row(gap: 1, style: style, () => {
     ui.label(cells.cursor, style, width: :fixed(1))
+    ui.label(cells.mark, Style { ..style, bold: true }, width: :fixed(8))
     ui.label(cells.reference, style, width: :fill)
     ui.label(cells.date, style, width: :fixed(10))
     ui.label(cells.amount, style, :right, :fixed(widths.amount + 1))

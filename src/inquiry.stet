@@ -1,5 +1,5 @@
 // The work on one payment: what the clerk has said about it, and what follows from that.
-import ./question { Question, Use }
+import ./question { Mark, Question, Use }
 import ./search { Outcome }
 
 pub type Inquiry {
@@ -8,10 +8,57 @@ pub type Inquiry {
   // The position of the combination that's on the screen, among those that are offered.
   pub readonly shown: Size = 0,
   max_bytes: Size,
+  // The marks as they were before each change, for undoing it.
+  history: List<List<Mark>> = [],
 }
 
 pub fn Inquiry.new(question: Question, max_bytes: Size) -> Inquiry {
   Inquiry { question, outcome: search.search(question, max_bytes), max_bytes }
+}
+
+pub fn Inquiry.marks(self) -> List<Mark> { @question.items.map(item => item.mark) }
+
+// Gives the document this mark, or takes the mark off if it has it already.
+pub fn Inquiry.toggle(edit self, at: Size, mark: Mark) {
+  var marks = @marks()
+  marks[at] = if marks[at] == mark { :unmarked } else { mark }
+  @change_marks(marks)
+}
+
+// Excludes the documents that are dated after the payment, apart from any that are pinned. Returns
+// false if that changes nothing.
+pub fn Inquiry.exclude_later(edit self) -> Bool {
+  marks = @question.items.map(item => {
+    is_later = item.document.date > @question.payment.date
+    if is_later and item.mark == :unmarked { Mark.excluded } else { item.mark }
+  })
+
+  is_new = marks != @marks()
+  @change_marks(marks)
+  is_new
+}
+
+pub fn Inquiry.clear_marks(edit self) {
+  @change_marks(List.filled(@question.items.size, Mark.unmarked))
+}
+
+// Returns false if there's nothing to undo.
+pub fn Inquiry.undo(edit self) -> Bool {
+  marks = @history.pop() else return false
+  @search_with(marks)
+  true
+}
+
+fn Inquiry.change_marks(edit self, marks: [Mark]) {
+  if marks == @marks() { return }
+  @history.push(@marks())
+  @search_with(marks)
+}
+
+fn Inquiry.search_with(edit self, marks: [Mark]) {
+  for at, mark in marks { @question.items[at].mark = mark }
+  @outcome = search.search(@question, @max_bytes)
+  @shown = 0
 }
 
 pub fn Inquiry.combination(self) -> List<Use>? {
@@ -28,5 +75,16 @@ pub fn Inquiry.page(edit self, step: Int) {
 
 // The documents' positions, with those that are in every combination first and those in none last.
 pub fn Inquiry.grouped(self) -> List<Size> {
-  List.filled_by(@question.items.size, at => Size(at)).sorted_by(at => Int(@outcome.standing(at)))
+  @positions().sorted_by(at => Int(@outcome.standing(at)))
 }
+
+// The positions of the documents that still need a decision, in the ledger's order. An invoice may
+// be in every combination, and be discounted in only some.
+pub fn Inquiry.in_doubt(self) -> List<Size> {
+  @positions().filter(at => match @outcome {
+    :finished(findings) => findings.possible_uses[at].size > 1
+    :cut_short => @question.items[at].allowed_uses(@question.payment).size > 1
+  })
+}
+
+fn Inquiry.positions(self) -> List<Size> { List.filled_by(@question.items.size, at => Size(at)) }

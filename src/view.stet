@@ -15,13 +15,17 @@ const warning = Style { color: :yellow, bold: true }
 
 // This runs again after every key, so change the state only inside a handler.
 pub fn show(edit app: App) {
+  ui.intercept_keys(event => {
+    if event is :key(_, _) { app.notice.clear() }
+    false
+  })
+
   match app.screen {
     :payments => payments_screen(edit app)
     :documents => documents_screen(edit app)
   }
 
-  if ui.is_pressed(:char('q'), help: "quit") { ui.quit() }
-  ui.key_help()
+  if ui.is_pressed(:char('q')) { ui.quit() }
 }
 
 fn payments_screen(edit app: App) {
@@ -45,7 +49,8 @@ fn payments_screen(edit app: App) {
 
   ui.separator()
 
-  if ui.is_pressed(:enter, help: "pick") { app.open_payment() }
+  key_line([("↑↓", "move"), ("Enter", "pick"), ("q", "quit")])
+  if ui.is_pressed(:enter) { app.open_payment() }
 }
 
 fn documents_screen(edit app: App) {
@@ -55,9 +60,38 @@ fn documents_screen(edit app: App) {
   app.document = document_list.show(app.inquiry(), app.document)
   ui.separator()
 
+  if not app.notice.is_empty() { ui.text(app.notice, warning) }
+  document_keys(edit app)
+}
+
+fn document_keys(edit app: App) {
+  key_line([
+    ("p", "pin"),
+    ("x", "exclude"),
+    ("d", "pin discounted"),
+    ("f", "pin in full"),
+    ("l", "exclude later"),
+    ("u", "undo"),
+  ])
+  key_line([
+    ("←→", "combination"),
+    ("n", "next in doubt"),
+    ("r", "reset"),
+    ("Esc", "back"),
+    ("q", "quit"),
+  ])
+
+  if ui.is_pressed(:char('p')) { app.mark(:pinned) }
+  if ui.is_pressed(:char('x')) { app.mark(:excluded) }
+  if ui.is_pressed(:char('d')) { app.mark(:pinned_discounted) }
+  if ui.is_pressed(:char('f')) { app.mark(:pinned_in_full) }
+  if ui.is_pressed(:char('l')) { app.exclude_later() }
+  if ui.is_pressed(:char('n')) { app.next_in_doubt() }
+  if ui.is_pressed(:char('u')) { app.undo() }
+  if ui.is_pressed(:char('r')) { app.inquiry().clear_marks() }
   if ui.is_pressed(:left) { app.inquiry().page(-1) }
-  if ui.is_pressed(:right, help: "next combination") { app.inquiry().page(1) }
-  if ui.is_pressed(:escape, help: "back") { app.screen = :payments }
+  if ui.is_pressed(:right) { app.inquiry().page(1) }
+  if ui.is_pressed(:escape) { app.screen = :payments }
 }
 
 fn heading(payment: Payment) -> Text {
@@ -65,15 +99,30 @@ fn heading(payment: Payment) -> Text {
 }
 
 fn summary(inquiry: Inquiry) {
-  :finished(findings) = inquiry.outcome
-    else return ui.text("The search was cut short: there are too many possibilities.", warning)
+  :finished(findings) = inquiry.outcome else return ui.text(
+    "The search was cut short. Pin or exclude some documents to finish it.",
+    warning,
+  )
 
   count = findings.combinations.size
   match count {
+    0 if inquiry.marks().any(mark => mark != :unmarked) =>
+      ui.text("No combination fits with these pins and exclusions.", warning)
     0 => ui.text("No combination of these documents adds up to the payment.", warning)
     1 => ui.text("Exactly one combination fits.", Style { color: :green, bold: true })
     _ if findings.has_more =>
       ui.text("More than {count} combinations fit. The groups cover them all.")
     else => ui.text("{count} combinations fit.")
   }
+}
+
+// `ui.key_help` would break a line between a key and what it does.
+fn key_line(keys: [(Str, Str)]) {
+  var runs = List<tui.Run>()
+  for (key, action) in keys {
+    runs.push(tui.Run { text: if runs.is_empty() { key } else { "  {key}" }, style: bold })
+    runs.push(tui.Run { text: " {action}", style: Style { dim: true } })
+  }
+
+  ui.styled_text(runs)
 }

@@ -81,3 +81,59 @@ test "after a search that's cut short, nothing is labeled" {
   expect screen.contains("cut short") and screen.contains("Not known (5)")
   expect not screen.contains("In every") and not screen.contains("In no")
 }
+
+test "pinning a document narrows the rest, and the cursor goes with it" {
+  screen = screen_after(["\r", "np"])
+  expect screen.contains("Exactly one combination fits.") and screen.contains("> pinned C ")
+  expect screen.contains("In every combination (3)") and screen.contains("In no combination (2)")
+}
+
+test "excluding a document narrows the rest" {
+  screen = screen_after(["\r", each("nx", "l")])
+  expect screen.contains("In every combination (3)\nB ") and screen.contains("excluded C ")
+}
+
+test "a mark comes off by its own key, by undo and by reset" {
+  screen = screen_after(["\r", "nx", each("x", "u", "r", "pruuu", "nprruuu")])
+  expect screen.contains("2 combinations fit.") and not screen.contains("excluded")
+}
+
+test "marks that can't all hold are blamed" {
+  expect screen_after(["\r", each("x", "f")]).contains("No combination fits with these pins")
+}
+
+test "excluding later documents leaves a pinned one alone" {
+  screen = screen_after(["\r", "npl"])
+  expect screen.contains("pinned C ") and screen.contains("No unmarked document is dated after")
+}
+
+test "a missed discount can't be pinned, and the notice lasts for one key" {
+  keys: List<Str> = ["\r", down, down, down, down, "d"]
+  screen = screen_after(keys)
+  expect screen.contains("couldn't take a discount") and screen.contains("> D ")
+  expect not screen_after(keys + [right]).contains("couldn't take a discount")
+}
+
+test "d and f say which of two invoices had its discount taken" {
+  documents = [with_discount(invoice("A", 50), 1, 10), with_discount(invoice("B", 70), 1, 10)]
+  var app = App { ..sample_app(), ledger: Ledger { documents, payments: [payment_on_10th(119)] } }
+  (keys, uses) = each(("nd", "in_full discounted"), ("nf", "discounted in_full"))
+  expect type_keys(edit app, ["\r", keys]).contains("Exactly one combination")
+  expect app.inquiry().combination() is some([a, b]) and "{a.name} {b.name}" == uses
+}
+
+test "each payment keeps its own marks" {
+  expect not screen_after(["\r", "np", escape, down, "\r"]).contains("pinned")
+  expect screen_after(["\r", "np", escape, "\r"]).contains("pinned C ")
+}
+
+test "marks let a search finish that was cut short" {
+  documents = List.filled_by(12, at => invoice("I{at}", ledger.Money(10_000 + (1 << at))))
+  var app = App {
+    ledger: Ledger { documents, payments: [payment_on_10th(62_000)] },
+    max_bytes: 800,
+  }
+
+  expect type_keys(edit app, ["\r"]).contains("cut short")
+  expect type_keys(edit app, ["xnxnxnx"]).contains("Exactly one combination")
+}
