@@ -3,11 +3,12 @@ import ./inquiry { Inquiry }
 import ./ledger { Ledger }
 import ./question { Mark, Question, earned_discount }
 
-pub type Screen = payments | documents
+pub type Screen = payments | documents | preview(Text)
 
 pub data App {
   ledger: Ledger,
   max_bytes: Size,
+  supplier: Text? = none,
   screen: Screen = :payments,
   // Positions in the ledger. The cursor stays on its document when the list is regrouped.
   payment: Size = 0,
@@ -16,6 +17,8 @@ pub data App {
   inquiries: Map<Size, Inquiry> = Map(),
   // Why the last key did nothing, or empty.
   notice: Text = "",
+  // The explanation to print once the screen has been left.
+  to_print: Text? = none,
 }
 
 pub fn App.open_payment(edit self) {
@@ -56,4 +59,13 @@ pub fn App.next_in_doubt(edit self) {
   in_doubt = @inquiry().in_doubt()
   next = in_doubt.first_where(at => at > @document) else in_doubt.first()
   if next is some(at) { @document = at } else { @notice = "No document is in doubt." }
+}
+
+// Shows the explanation for the combination that's on the screen.
+pub fn App.preview(edit self) {
+  if @inquiry().explain(@supplier) is some(text) {
+    @screen = :preview(text)
+  } else {
+    @notice = "There's no combination to print."
+  }
 }

@@ -1,4 +1,5 @@
 // The work on one payment: what the clerk has said about it, and what follows from that.
+import ./explanation
 import ./question { Mark, Question, Use }
 import ./search { Outcome }
 
@@ -64,6 +65,15 @@ fn Inquiry.search_with(edit self, marks: [Mark]) {
 pub fn Inquiry.combination(self) -> List<Use>? {
   :finished(findings) = @outcome else return none
   try findings.combinations.get(@shown)
+}
+
+// The note to the supplier, for the combination that's on the screen.
+pub fn Inquiry.explain(self, supplier: Str?) -> Text? {
+  explanation.write(@question, try @combination(), supplier)
+}
+
+pub fn Inquiry.has_several(self) -> Bool {
+  @outcome is :finished(findings) and findings.combinations.size > 1
 }
 
 // Moves through the offered combinations, going round from the last to the first.

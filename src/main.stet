@@ -16,10 +16,13 @@ import ./view
 // type, reference, date and amount, and optionally discount and discount_by.
 data Options {
   file: cli.File,
+  supplier: Text?,          // address the explanation to this name
   memory: Megabytes = 256,  // cut a search short once its tables pass this size
 }
 
-Options is cli.Cli { file as "FILE", memory as "--memory MB" }
+Options is cli.Cli {
+  file as "FILE", supplier as "--supplier NAME", memory as "--memory MB"
+}
 
 type Megabytes = Int where 1 <= it <= 1 << 30
 
@@ -43,6 +46,14 @@ fn run_on_screen(edit app: App) -> ui.Ending {
 
 fn load(path: Path) -> Ledger { ledger_file.parse(io.read_text(path)) }
 
+fn print(text: Str) -> u8 {
+  io.write_stdout(text) catch e {
+    return io.report(1, "covered: can't print the explanation: {e}")
+  }
+
+  0
+}
+
 fn main() -> u8 {
   options = cli.read<Options>("covered") catch e { return cli.report(e) }
   loaded = load(options.file.path()) catch e {
@@ -52,13 +63,15 @@ fn main() -> u8 {
     }
   }
 
-  var app = App { ledger: loaded, max_bytes: options.memory << 20 }
-  ending = run_on_screen(edit app) catch e {
+  var app = App { ledger: loaded, max_bytes: options.memory << 20, supplier: options.supplier }
+
+  // The screen goes to the terminal even if the explanation is going to a file or a printer.
+  ending = terminal.take_over_output(() => run_on_screen(edit app)) catch e {
     return io.report(1, "covered: can't use the terminal: {e}")
   }
 
   match ending {
-    :quit => 0
+    :quit => if app.to_print is some(text) { print(text) } else { 0 }
     :interrupted => 130  // as a shell reports Ctrl-C
   }
 }

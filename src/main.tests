@@ -63,3 +63,19 @@ test "it says so if the file is missing" {
   Fs.files.clear()
   expect main() == 1 and Log.lines.any(line => line.contains("no such file"))
 }
+
+test "the explanation is printed after the screen is left" {
+  run_as_written()
+  Env.arguments.extend(["--supplier", "Acme"])
+  Stdin.after(1s, "\r\r\r")
+  expect main() == 0 and Terminal.mode is :normal
+
+  (_, some(printed)) = Stdout.out.cut_bytes("\x1b[?1049l") else panic("the screen wasn't left")
+  expect printed.contains("To: Acme\n\nOur payment BACS 7 of 78.00 on 2026-03-10 covered:\n")
+}
+
+test "quitting from the preview prints nothing" {
+  run_as_written()
+  Stdin.after(1s, "\r\rq")
+  expect main() == 0 and not Stdout.out.contains("on our account.\n")
+}

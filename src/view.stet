@@ -23,6 +23,7 @@ pub fn show(edit app: App) {
   match app.screen {
     :payments => payments_screen(edit app)
     :documents => documents_screen(edit app)
+    :preview(text) => preview_screen(edit app, text)
   }
 
   if ui.is_pressed(:char('q')) { ui.quit() }
@@ -77,6 +78,7 @@ fn document_keys(edit app: App) {
     ("←→", "combination"),
     ("n", "next in doubt"),
     ("r", "reset"),
+    ("Enter", "explain"),
     ("Esc", "back"),
     ("q", "quit"),
   ])
@@ -91,7 +93,26 @@ fn document_keys(edit app: App) {
   if ui.is_pressed(:char('r')) { app.inquiry().clear_marks() }
   if ui.is_pressed(:left) { app.inquiry().page(-1) }
   if ui.is_pressed(:right) { app.inquiry().page(1) }
+  if ui.is_pressed(:enter) { app.preview() }
   if ui.is_pressed(:escape) { app.screen = :payments }
+}
+
+fn preview_screen(edit app: App, text: Str) {
+  ui.label("Explanation for the supplier", style: bold)
+  if app.inquiry().has_several() {
+    ui.text("Other combinations fit too. Check that this is the one that was paid.", warning)
+  }
+
+  ui.separator()
+  ui.scroll("explanation", () => ui.text(text))
+  ui.separator()
+
+  key_line([("Enter", "print and quit"), ("↑↓", "scroll"), ("Esc", "back"), ("q", "quit")])
+  if ui.is_pressed(:escape) { app.screen = :documents }
+  if ui.is_pressed(:enter) {
+    app.to_print = text
+    ui.quit()
+  }
 }
 
 fn heading(payment: Payment) -> Text {

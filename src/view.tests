@@ -137,3 +137,38 @@ test "marks let a search finish that was cut short" {
   expect type_keys(edit app, ["\r"]).contains("cut short")
   expect type_keys(edit app, ["xnxnxnx"]).contains("Exactly one combination")
 }
+
+test "what's printed is the combination on the screen, after a warning that others fit" {
+  var app = sample_app()
+  expect type_keys(edit app, ["\r", right, "\r"]).contains("Other combinations fit too")
+  expect app.to_print is none
+
+  _ = type_keys(edit app, ["\r"])
+  expect app.to_print is some(text)
+    and text.contains("Invoice C")
+    and not text.contains("Invoice B")
+}
+
+test "there's no warning for the only combination, and Esc goes back" {
+  screen = screen_after(["\r", "np\r"])
+  expect screen.contains("Total 420.00") and not screen.contains("Other combinations")
+  expect screen_after(["\r", "np\r", escape]).contains("> pinned C ")
+}
+
+test "nothing can be printed without a combination" {
+  var app = App { ..sample_app(), max_bytes: each(0, 1 << 20) }
+  expect type_keys(edit app, ["\r", "x\r\r"]).contains("There's no combination to print.")
+  expect app.to_print is none
+}
+
+test "after any keys, an explanation adds up" (choices: List<u8>, columns: u8, rows: u8) {
+  keys = ["p", "x", "d", "f", "l", "n", "u", "r", "\r", "\r", down, left, right, escape]
+  var app = sample_app(), session = ui.Session.new((1 + columns % 100, 1 + rows % 30), theme)
+  for choice in choices.first_items(40) {
+    session.send_keys(keys[choice % keys.size])
+    _ = render(edit session, edit app)
+    if app.screen is :preview(text) {
+      expect text.lines().any(line => line.words().list() == ["Total", "420.00"])
+    }
+  }
+}
