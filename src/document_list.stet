@@ -3,7 +3,7 @@ import extra/term_ui as ui
 import extra/tui { Style }
 import ./inquiry { Inquiry }
 import ./ledger { Document, Payment, money_text }
-import ./question { Mark, earned_discount, share }
+import ./question { Item, Mark, earned_discount, share }
 import ./search { Standing }
 
 table heading(standing: Standing) -> (Str, tui.Color) {
@@ -13,17 +13,22 @@ table heading(standing: Standing) -> (Str, tui.Color) {
   :unknown  => ("Not known", :cyan)
 }
 
-table mark_text(mark: Mark) -> Str {
-  :unmarked          => ""
-  :pinned            => "pinned"
-  :pinned_in_full    => "pin full"
-  :pinned_discounted => "pin disc"
-  :excluded          => "excluded"
+// An unmarked row repeats its standing, since the heading may have scrolled out of sight.
+table status(mark: Mark, standing: Standing) -> Str {
+  :pinned            | _         => "pinned"
+  :pinned_in_full    | _         => "pin full"
+  :pinned_discounted | _         => "pin disc"
+  :excluded          | _         => "excluded"
+  :unmarked          | :in_every => "every"
+  :unmarked          | :in_some  => "some"
+  :unmarked          | :in_none  => "none"
+  :unmarked          | :unknown  => "?"
 }
 
 data Cells {
   cursor: Text = "",
-  mark: Text = "",
+  status: Text = "",
+  is_marked: Bool = false,
   reference: Text,
   date: Text,
   amount: Text,
@@ -37,10 +42,11 @@ pub fn show(inquiry: Inquiry, cursor: Size) -> Size {
   standings = order.map(at => inquiry.outcome.standing(at))
   combination = inquiry.combination()
   rows = order.map(at => {
-    document = inquiry.question.items[at].document
+    Item { document, mark } = inquiry.question.items[at]
     Cells {
       cursor: if at == cursor { ">" } else { "" },
-      mark: mark_text(inquiry.question.items[at].mark),
+      status: status(mark, inquiry.outcome.standing(at)),
+      is_marked: mark != :unmarked,
       reference: document.reference,
       date: "{document.date}",
       amount: money_text(document.signed_amount()),
@@ -83,10 +89,11 @@ pub fn show(inquiry: Inquiry, cursor: Size) -> Size {
 }
 
 fn note(document: Document, payment: Payment) -> Text {
-  if document.date > payment.date { return "dated later" }
-  terms = document.discount else return ""
-  is_earned = earned_discount(document, payment) is not none
-  "{money_text(terms.amount)} off{if is_earned { "" } else { ", missed" }}"
+  is_later = document.date > payment.date
+  terms = document.discount else return if is_later { "dated later" } else { "" }
+  off = "{money_text(terms.amount)} off"
+  if earned_discount(document, payment) is none { return "{off}, missed" }
+  if is_later { "later, {off}" } else { off }
 }
 
 // The columns that have figures are as wide as they need to be, and the reference takes the rest.
@@ -104,9 +111,13 @@ fn Widths.of(rows: [Cells]) -> Widths {
 }
 
 fn draw_row(cells: Cells, widths: Widths, style: Style) {
-  ui.row(gap: 1, style: style, () => {
+  ui.row(gap: 1, padding: (1, 0), style: style, () => {
     ui.label(cells.cursor, style, width: :fixed(1))
-    ui.label(cells.mark, Style { ..style, bold: true }, width: :fixed(8))
+    ui.label(
+      cells.status,
+      Style { ..style, bold: cells.is_marked, dim: not cells.is_marked },
+      width: :fixed(8),
+    )
     ui.label(cells.reference, style, width: :fill)
     ui.label(cells.date, style, width: :fixed(10))
     ui.label(cells.amount, style, :right, :fixed(widths.amount + 1))

@@ -54,13 +54,13 @@ test "picking a payment separates the documents" {
   expect screen.contains("2 combinations fit.")
   expect screen.contains("""
     In every combination (2)
-    > A 2026-03-01 500.00 10.00 off 490.00
-    CN 2026-03-01 -100.00 -100.00
+    > every A 2026-03-01 500.00 10.00 off 490.00
+    every CN 2026-03-01 -100.00 -100.00
     In some combinations (2)
-    B 2026-03-01 30.00 30.00
-    C 2026-03-11 30.00 dated later
+    some B 2026-03-01 30.00 30.00
+    some C 2026-03-11 30.00 dated later
     In no combination (1)
-    D 2026-03-01 7.00 1.00 off, missed
+    none D 2026-03-01 7.00 1.00 off, missed
     """)
 }
 
@@ -80,6 +80,7 @@ test "after a search that's cut short, nothing is labeled" {
   screen = type_keys(edit app, ["\r"])
   expect screen.contains("cut short") and screen.contains("Not known (5)")
   expect not screen.contains("In every") and not screen.contains("In no")
+  expect not screen.contains("every") and not screen.contains("none")
 }
 
 test "pinning a document narrows the rest, and the cursor goes with it" {
@@ -90,7 +91,7 @@ test "pinning a document narrows the rest, and the cursor goes with it" {
 
 test "excluding a document narrows the rest" {
   screen = screen_after(["\r", each("nx", "l")])
-  expect screen.contains("In every combination (3)\nB ") and screen.contains("excluded C ")
+  expect screen.contains("In every combination (3)\nevery B ") and screen.contains("excluded C ")
 }
 
 test "a mark comes off by its own key, by undo and by reset" {
@@ -110,7 +111,7 @@ test "excluding later documents leaves a pinned one alone" {
 test "a missed discount can't be pinned, and the notice lasts for one key" {
   keys: List<Str> = ["\r", down, down, down, down, "d"]
   screen = screen_after(keys)
-  expect screen.contains("couldn't take a discount") and screen.contains("> D ")
+  expect screen.contains("couldn't take a discount") and screen.contains("> none D ")
   expect not screen_after(keys + [right]).contains("couldn't take a discount")
 }
 
@@ -171,4 +172,10 @@ test "after any keys, an explanation adds up" (choices: List<u8>, columns: u8, r
       expect text.lines().any(line => line.words().list() == ["Total", "420.00"])
     }
   }
+}
+
+test "an invoice that's dated later still shows its discount" {
+  var app = sample_app()
+  app.ledger.documents[3] = with_discount(app.ledger.documents[3], 3, 20)
+  expect type_keys(edit app, ["\r"]).contains("C 2026-03-11 30.00 later, 3.00 off")
 }
