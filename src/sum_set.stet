@@ -18,6 +18,10 @@ spec fn is_rising(blocks: [Block]) -> Bool {
   }
 }
 
+spec fn ends_by(blocks: [Block], index: Int) -> Bool {
+  every block in blocks { block.index <= index }
+}
+
 spec fn any_holds(blocks: [Block], sum: Int) -> Bool {
   any block in blocks { block_holds(block, sum) }
 }
@@ -33,10 +37,19 @@ spec fn is_set(bits: u64, position: Int) -> Bool {
 pub fn SumSet.empty() -> SumSet { SumSet { blocks: [] } }
 
 pub fn SumSet.only(sum: Int) -> SumSet {
+  claim result.holds(sum)
+
   SumSet { blocks: [Block { index: sum.floor_div(64), bits: u64(1) << sum.floor_mod(64) }] }
 }
 
-pub fn SumSet.is_empty(self) -> Bool { @blocks.all(block => block.bits == 0) }
+pub fn SumSet.is_empty(self) -> Bool {
+  claim every sum: Int {
+    if @holds(sum) { not result }
+  }
+
+  @blocks.all(block => block.bits == 0)
+}
+
 pub fn SumSet.block_count(self) -> Size { @blocks.size }
 
 pub fn SumSet.has(self, sum: Int) -> Bool {
@@ -47,15 +60,35 @@ pub fn SumSet.has(self, sum: Int) -> Bool {
 
 // Drops the blocks that lie wholly outside the range, so a few sums just outside it may stay.
 pub fn SumSet.near(self, low: Int, high: Int) -> SumSet {
+  claim every sum: Int {
+    if @holds(sum) and low <= sum <= high { result.holds(sum) }
+  }
+
   (first, last) = (low.floor_div(64), high.floor_div(64))
   SumSet { blocks: @blocks.filter(block => first <= block.index <= last) }
 }
 
 // Adds `offset` to every sum.
 pub fn SumSet.shifted(self, offset: Int) -> SumSet {
+  claim every sum: Int {
+    if @holds(sum - offset) { result.holds(sum) }
+  }
+
   (words, places) = (offset.floor_div(64), offset.floor_mod(64))
   var blocks = List<Block>()
-  for block in @blocks {
+  for at, block in @blocks {
+    invariant is_rising(blocks)
+    invariant if at > 0 {
+      ends_by(blocks, @blocks[at - 1].index + words + 1)
+    } else {
+      blocks.is_empty()
+    }
+
+    invariant every sum: Int {
+      if any_holds(@blocks[..at], sum - offset) { any_holds(blocks, sum) }
+    }
+
+    proof shift_splits(block, offset)
     index = block.index + words
     add_last(edit blocks, Block { index, bits: block.bits <<% places })
     if places > 0 {
@@ -67,6 +100,12 @@ pub fn SumSet.shifted(self, offset: Int) -> SumSet {
 }
 
 fn add_last(edit blocks: List<Block>, block: Block) {
+  proved require is_rising(blocks) and ends_by(blocks, block.index)
+  claim is_rising(blocks) and ends_by(blocks, block.index)
+  claim every sum: Int {
+    if any_holds(old blocks, sum) or block_holds(block, sum) { any_holds(blocks, sum) }
+  }
+
   if block.bits == 0 { return }
   if blocks.size > 0 and blocks[blocks.size - 1].index == block.index {
     blocks[blocks.size - 1].bits |= block.bits
@@ -76,8 +115,23 @@ fn add_last(edit blocks: List<Block>, block: Block) {
 }
 
 pub fn SumSet.union(self, other: SumSet) -> SumSet {
+  claim every sum: Int {
+    if @holds(sum) or other.holds(sum) { result.holds(sum) }
+  }
+
   var blocks = List<Block>(), mine = 0, theirs = 0
   while mine < @blocks.size or theirs < other.blocks.size {
+    invariant 0 <= mine <= @blocks.size and 0 <= theirs <= other.blocks.size and is_rising(blocks)
+    invariant if mine < @blocks.size { ends_by(blocks, @blocks[mine].index) }
+    invariant if theirs < other.blocks.size { ends_by(blocks, other.blocks[theirs].index) }
+    invariant every sum: Int {
+      if any_holds(@blocks[..mine], sum) { any_holds(blocks, sum) }
+    }
+
+    invariant every sum: Int {
+      if any_holds(other.blocks[..theirs], sum) { any_holds(blocks, sum) }
+    }
+
     is_mine_next = theirs == other.blocks.size
       or (mine < @blocks.size and @blocks[mine].index <= other.blocks[theirs].index)
     if is_mine_next {
@@ -93,13 +147,46 @@ pub fn SumSet.union(self, other: SumSet) -> SumSet {
 }
 
 pub fn SumSet.intersection(self, other: SumSet) -> SumSet {
+  claim every sum: Int {
+    if @holds(sum) and other.holds(sum) { result.holds(sum) }
+  }
+
   var blocks = List<Block>(), theirs = 0
-  for block in @blocks {
-    while theirs < other.blocks.size and other.blocks[theirs].index < block.index { theirs += 1 }
+  for at, block in @blocks {
+    invariant 0 <= theirs <= other.blocks.size and is_rising(blocks)
+    invariant if at < @blocks.size {
+      ends_by(blocks, @blocks[at].index) and ends_by(other.blocks[..theirs], @blocks[at].index - 1)
+    }
+
+    invariant every sum: Int {
+      if any_holds(@blocks[..at], sum) and other.holds(sum) { any_holds(blocks, sum) }
+    }
+
+    while theirs < other.blocks.size and other.blocks[theirs].index < block.index {
+      invariant 0 <= theirs <= other.blocks.size
+        and ends_by(other.blocks[..theirs], block.index - 1)
+
+      theirs += 1
+    }
+
     if theirs < other.blocks.size and other.blocks[theirs].index == block.index {
       add_last(edit blocks, Block { ..block, bits: block.bits & other.blocks[theirs].bits })
     }
   }
 
   SumSet { blocks }
+}
+
+// A shifted sum lands in one of the two blocks that its own block now straddles.
+proof fn shift_splits(block: Block, offset: Int) {
+  spec places = offset.floor_mod(64)
+  spec index = block.index + offset.floor_div(64)
+  claim every sum: Int {
+    if block_holds(block, sum - offset) {
+      (sum.floor_div(64) == index and is_set(block.bits <<% places, sum.floor_mod(64)))
+        or (places > 0
+          and sum.floor_div(64) == index + 1
+          and is_set(block.bits >> (64 - places), sum.floor_mod(64)))
+    }
+  }
 }
