@@ -39,13 +39,13 @@ data Cells {
 // Takes the position in the ledger of the document under the cursor, and returns its new value.
 pub fn show(inquiry: Inquiry, cursor: Size) -> Size {
   order = inquiry.grouped()
-  standings = order.map(at => inquiry.outcome.standing(at))
+  standings = order.map(at => inquiry.standing(at))
   combination = inquiry.combination()
   rows = order.map(at => {
     Item { document, mark } = inquiry.question.items[at]
     Cells {
       cursor: if at == cursor { ">" } else { "" },
-      status: status(mark, inquiry.outcome.standing(at)),
+      status: status(mark, inquiry.standing(at)),
       is_marked: mark != :unmarked,
       reference: document.reference,
       date: "{document.date}",

@@ -2,9 +2,11 @@
 import printf
 import unicode
 import ./ledger { Document, Money, Payment, money_text }
-import ./question { Question, Use, share }
+import ./question { Question, Use, explains, share }
 
 pub fn write(question: Question, uses: [Use], supplier: Str?) -> Text {
+  proved require explains(question, uses)
+
   var rows: List<List<Text>> = [["Document", "Date", "Amount", "Discount", "Paid"]]
   var notes = "", total: Money = 0
   for at, use in uses {

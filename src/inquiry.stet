@@ -1,7 +1,7 @@
 // The work on one payment: what the clerk has said about it, and what follows from that.
 import ./explanation
-import ./question { Mark, Question, Use }
-import ./search { Outcome }
+import ./question { Mark, Question, Use, explains }
+import ./search { Outcome, Standing, is_sound }
 
 pub type Inquiry {
   pub readonly question: Question,
@@ -12,6 +12,8 @@ pub type Inquiry {
   // The marks as they were before each change, for undoing it.
   history: List<List<Mark>> = [],
 }
+  // The outcome is never left over from earlier marks.
+  claim is_sound(@question, @outcome)
 
 pub fn Inquiry.new(question: Question, max_bytes: Size) -> Inquiry {
   Inquiry { question, outcome: search.search(question, max_bytes), max_bytes }
@@ -62,7 +64,24 @@ fn Inquiry.search_with(edit self, marks: [Mark]) {
   @shown = 0
 }
 
+pub fn Inquiry.standing(self, at: Size) -> Standing {
+  require at < @question.items.size
+  claim every uses: List<Use> {
+    if explains(@question, uses) {
+      (result != :in_every or uses[at] != :left_out)
+        and (result != :in_none or uses[at] == :left_out)
+    }
+  }
+
+  claim (result == :unknown) == (@outcome is :cut_short)
+
+  @outcome.standing(at)
+}
+
+// The combination that's on the screen.
 pub fn Inquiry.combination(self) -> List<Use>? {
+  claim if result is some(uses) { explains(@question, uses) }
+
   :finished(findings) = @outcome else return none
   try findings.combinations.get(@shown)
 }
@@ -84,9 +103,7 @@ pub fn Inquiry.page(edit self, step: Int) {
 }
 
 // The documents' positions, with those that are in every combination first and those in none last.
-pub fn Inquiry.grouped(self) -> List<Size> {
-  @positions().sorted_by(at => Int(@outcome.standing(at)))
-}
+pub fn Inquiry.grouped(self) -> List<Size> { @positions().sorted_by(at => Int(@standing(at))) }
 
 // The positions of the documents that still need a decision, in the ledger's order. An invoice may
 // be in every combination, and be discounted in only some.

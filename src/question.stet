@@ -79,6 +79,9 @@ pub fn Item.allowed_uses(self, payment: Payment) -> List<Use> {
 pub fn share(document: Document, use: Use) -> Money {
   claim result.units == cents_of(document, use)
 
+  // No invoice is overpaid or turned into a credit, and no credit note is charged for.
+  claim if document.kind == :invoice { 0 <= result <= document.amount } else { result <= 0 }
+
   match use {
     :in_full => document.signed_amount()
     :discounted => document.signed_amount() - (document.discount?.amount else 0)

@@ -22,6 +22,21 @@ pub type Outcome = finished(Findings) | cut_short
 
 pub type Standing = in_every | in_some | in_none | unknown
 
+// Every offered combination is right, and no right one uses a document in a way that isn't listed.
+pub spec fn is_sound(question: Question, outcome: Outcome) -> Bool {
+  :finished(findings) = outcome else return true
+  (every uses in findings.combinations { explains(question, uses) })
+    and lists_every_use(question, findings.possible_uses, question.items.size)
+}
+
+pub spec fn lists_every_use(question: Question, possible: [List<Use>], count: Int) -> Bool {
+  possible.size == count and every uses: List<Use> {
+    if explains(question, uses) {
+      every at in 0..min(count, uses.size) { possible[at].has(uses[at]) }
+    }
+  }
+}
+
 pub fn Outcome.standing(self, at: Size) -> Standing {
   :finished(findings) = self else return :unknown
   uses = findings.possible_uses[at]
@@ -31,6 +46,8 @@ pub fn Outcome.standing(self, at: Size) -> Standing {
 
 // The search is cut short if its layers need more than `max_bytes`.
 pub fn search(question: Question, max_bytes: Size) -> Outcome {
+  claim is_sound(question, result)
+
   layers = find_layers(question, max_bytes / sum_set.bytes_per_block) else return :cut_short
 
   var combinations = first_combinations(question, layers, max_offered + 1)
@@ -39,34 +56,106 @@ pub fn search(question: Question, max_bytes: Size) -> Outcome {
   :finished(Findings { possible_uses: possible_uses(question, layers), combinations, has_more })
 }
 
+// Says whether the set has the total that each right combination has after `count` documents.
+spec fn covers(question: Question, count: Int, totals: SumSet) -> Bool {
+  every uses: List<Use> {
+    if explains(question, uses) {
+      total = cents_before(question, uses, count)
+      Int.min_value() <= total <= Int.max_value() and totals.holds(total)
+    }
+  }
+}
+
+spec fn all_cover(question: Question, layers: [SumSet]) -> Bool {
+  layers.size == question.items.size + 1
+    and every count in 0..layers.size { covers(question, count, layers[count]) }
+}
+
+spec fn totals_fit(question: Question) -> Bool {
+  every uses: List<Use> {
+    if explains(question, uses) {
+      every count in 0..=uses.size {
+        Int.min_value() <= cents_before(question, uses, count) <= Int.max_value()
+      }
+    }
+  }
+}
+
 // What the document at this position can add to a running total.
 fn steps(question: Question, at: Size) -> List<Int> {
+  require at < question.items.size
+  claim every uses: List<Use> {
+    if explains(question, uses) {
+      result.has(cents_before(question, uses, at + 1) - cents_before(question, uses, at))
+    }
+  }
+
   item = question.items[at]
   item.allowed_uses(question.payment).map(use => share(item.document, use).units)
 }
 
 fn spread(totals: SumSet, offsets: [Int]) -> SumSet {
+  claim every sum: Int {
+    every offset in offsets {
+      if totals.holds(sum - offset) { result.holds(sum) }
+    }
+  }
+
   var reached = SumSet.empty()
-  for offset in offsets { reached = reached.union(totals.shifted(offset)) }
+  for at, offset in offsets {
+    invariant every sum: Int {
+      every done in offsets[..at] {
+        if totals.holds(sum - done) { reached.holds(sum) }
+      }
+    }
+
+    reached = reached.union(totals.shifted(offset))
+  }
+
   reached
 }
 
 // The totals that can follow these, once the document at this position is added.
 fn forward(question: Question, at: Size, before: SumSet) -> SumSet {
+  proved require totals_fit(question) and covers(question, at, before)
+  claim covers(question, at + 1, result)
+
   spread(before, steps(question, at))
 }
 
 // The totals that can lead to these, before the document at this position is added.
 fn backward(question: Question, at: Size, after: SumSet) -> SumSet {
+  proved require totals_fit(question) and covers(question, at + 1, after)
+  claim covers(question, at, result)
+
   spread(after, steps(question, at).map(step => -step))
 }
 
 data Bounds { low: Int, high: Int }
 
+// What a right combination adds between any two of these counts is within what the bounds add.
+spec fn are_bounds(question: Question, bounds: [Bounds]) -> Bool {
+  0 < bounds.size and bounds[0] == Bounds { low: 0, high: 0 } and every uses: List<Use> {
+    if explains(question, uses) {
+      every to in 0..bounds.size {
+        every from in 0..=to {
+          added = cents_before(question, uses, to) - cents_before(question, uses, from)
+          bounds[to].low - bounds[from].low <= added <= bounds[to].high - bounds[from].high
+        }
+      }
+    }
+  }
+}
+
 // For each count from 0 up, the least and the most that so many documents can add up to.
 fn running_bounds(question: Question) -> List<Bounds> {
+  claim result.size == question.items.size + 1 and are_bounds(question, result)
+  claim totals_fit(question)
+
   var bounds: List<Bounds> = [Bounds { low: 0, high: 0 }]
   for at in 0..question.items.size {
+    invariant bounds.size == at + 1 and are_bounds(question, bounds)
+
     // If a document has no steps then there are no paths, and any bounds will do.
     choices = steps(question, at)
     (least, most) = (choices.min() else 0, choices.max() else 0)
@@ -78,6 +167,10 @@ fn running_bounds(question: Question) -> List<Bounds> {
 
 // Drops totals that the first `count` documents can't reach, or the rest can't take to the payment.
 fn within_reach(question: Question, bounds: [Bounds], count: Size, totals: SumSet) -> SumSet {
+  proved require bounds.size == question.items.size + 1 and are_bounds(question, bounds)
+  proved require covers(question, count, totals)
+  claim covers(question, count, result)
+
   (so_far, all) = (bounds[count], bounds[question.items.size])
   target = question.payment.amount.units
   totals.near(
@@ -88,6 +181,8 @@ fn within_reach(question: Question, bounds: [Bounds], count: Size, totals: SumSe
 
 // Returns none if the layers need more than `max_blocks`.
 fn find_layers(question: Question, max_blocks: Size) -> List<SumSet>? {
+  claim if result is some(found) { all_cover(question, found) }
+
   count = question.items.size
   bounds = running_bounds(question)
   var layers = List.filled(count + 1, SumSet.empty())
@@ -97,6 +192,11 @@ fn find_layers(question: Question, max_blocks: Size) -> List<SumSet>? {
   // A layer can triple with each document, so the end that has fewer totals goes next.
   var front = 0, back = count, blocks = 0
   while front + 1 < back {
+    invariant layers.size == count + 1 and 0 <= front <= back <= count
+    invariant every at in 0..=count {
+      if at <= front or at >= back { covers(question, at, layers[at]) }
+    }
+
     if layers[front].block_count() <= layers[back].block_count() {
       reached = forward(question, front, layers[front])
       front += 1
@@ -119,38 +219,78 @@ fn find_layers(question: Question, max_blocks: Size) -> List<SumSet>? {
 // The layers before `meeting` have totals that can be reached from 0, and the rest have totals that
 // lead to the payment. This keeps those that do both.
 fn narrow(question: Question, meeting: Size, edit layers: List<SumSet>) {
+  proved require totals_fit(question) and all_cover(question, layers)
+  claim all_cover(question, layers)
+
   for count in max(meeting, 1)..layers.size {
+    invariant all_cover(question, layers)
+
     layers[count] = layers[count].intersection(forward(question, count - 1, layers[count - 1]))
   }
 
   for count in reverse 0..meeting {
+    invariant all_cover(question, layers)
+
     layers[count] = layers[count].intersection(backward(question, count, layers[count + 1]))
   }
 }
 
 fn possible_uses(question: Question, layers: [SumSet]) -> List<List<Use>> {
-  var possible = List<List<Use>>()
-  for at, item in question.items {
-    var uses = List<Use>()
-    for use in item.allowed_uses(question.payment) {
-      reached = layers[at].shifted(share(item.document, use).units)
-      if not reached.intersection(layers[at + 1]).is_empty() { uses.push(use) }
-    }
+  proved require all_cover(question, layers)
+  claim lists_every_use(question, result, question.items.size)
 
-    possible.push(uses)
+  var possible = List<List<Use>>()
+  for at in 0..question.items.size {
+    invariant lists_every_use(question, possible, at)
+
+    possible.push(uses_between(question, at, layers[at], layers[at + 1]))
   }
 
   possible
 }
 
+// The uses of the document at this position that lead from a total before it to one after it.
+fn uses_between(question: Question, at: Size, before: SumSet, after: SumSet) -> List<Use> {
+  require at < question.items.size
+  proved require covers(question, at, before) and covers(question, at + 1, after)
+  claim every uses: List<Use> {
+    if explains(question, uses) { result.has(uses[at]) }
+  }
+
+  item = question.items[at]
+  item.allowed_uses(question.payment)
+    .filter(use => is_step(before, share(item.document, use).units, after))
+}
+
+fn is_step(before: SumSet, offset: Int, after: SumSet) -> Bool {
+  claim every sum: Int {
+    if before.holds(sum - offset) and after.holds(sum) { result }
+  }
+
+  not before.shifted(offset).intersection(after).is_empty()
+}
+
 // The start of a combination, and what it adds up to.
 data Partial { uses: List<Use>, total: Int }
+
+spec fn is_start(question: Question, count: Int, partial: Partial) -> Bool {
+  partial.uses.size == count
+    and count <= question.items.size
+    and (every at in 0..count {
+      is_allowed(question.items[at], partial.uses[at], question.payment)
+    })
+    and partial.total == cents_before(question, partial.uses, count)
+}
 
 // Every total in a layer leads to the payment, so no partial combination is a dead end, and it's
 // enough to keep the first `limit` of them at each step.
 fn first_combinations(question: Question, layers: [SumSet], limit: Size) -> List<List<Use>> {
+  claim every uses in result { explains(question, uses) }
+
   var partials: List<Partial> = [Partial { uses: [], total: 0 }]
   for at in 0..question.items.size {
+    invariant every partial in partials { is_start(question, at, partial) }
+
     partials = extended(question, at, partials, layers[at + 1])
     partials.truncate(limit)
   }
@@ -161,15 +301,28 @@ fn first_combinations(question: Question, layers: [SumSet], limit: Size) -> List
 
 // Adds the document at this position to each partial combination, in each way that reaches `next`.
 fn extended(question: Question, at: Size, partials: [Partial], next: SumSet) -> List<Partial> {
+  proved require every partial in partials { is_start(question, at, partial) }
+  claim every partial in result { is_start(question, at + 1, partial) }
+
   item = question.items[at]
   allowed = item.allowed_uses(question.payment)
   var longer = List<Partial>()
   for partial in partials {
+    invariant every each in longer { is_start(question, at + 1, each) }
+
     for use in allowed {
+      invariant every each in longer { is_start(question, at + 1, each) }
+
+      proof later_uses_dont_count(question, partial.uses, [use], at)
       total = partial.total + share(item.document, use).units
       if next.has(total) { longer.push(Partial { uses: partial.uses + [use], total }) }
     }
   }
 
   longer
+}
+
+proof fn later_uses_dont_count(question: Question, uses: [Use], later: [Use], count: Int) {
+  require count <= uses.size
+  claim cents_before(question, uses + later, count) == cents_before(question, uses, count)
 }
