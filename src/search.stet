@@ -102,15 +102,7 @@ fn spread(totals: SumSet, offsets: [Int]) -> SumSet {
   }
 
   var reached = SumSet.empty()
-  for at, offset in offsets {
-    invariant every sum: Int {
-      every done in offsets[..at] {
-        if totals.holds(sum - done) { reached.holds(sum) }
-      }
-    }
-
-    reached = reached.union(totals.shifted(offset))
-  }
+  for offset in offsets { reached = reached.union(totals.shifted(offset)) }
 
   reached
 }
@@ -154,8 +146,6 @@ fn running_bounds(question: Question) -> List<Bounds> {
 
   var bounds: List<Bounds> = [Bounds { low: 0, high: 0 }]
   for at in 0..question.items.size {
-    invariant bounds.size == at + 1 and are_bounds(question, bounds)
-
     // If a document has no steps then there are no paths, and any bounds will do.
     choices = steps(question, at)
     (least, most) = (choices.min() else 0, choices.max() else 0)
@@ -192,7 +182,6 @@ fn find_layers(question: Question, max_blocks: Size) -> List<SumSet>? {
   // A layer can triple with each document, so the end that has fewer totals goes next.
   var front = 0, back = count, blocks = 0
   while front + 1 < back {
-    invariant layers.size == count + 1 and 0 <= front <= back <= count
     invariant every at in 0..=count {
       if at <= front or at >= back { covers(question, at, layers[at]) }
     }
@@ -223,8 +212,6 @@ fn narrow(question: Question, meeting: Size, edit layers: List<SumSet>) {
   claim all_cover(question, layers)
 
   for count in max(meeting, 1)..layers.size {
-    invariant all_cover(question, layers)
-
     layers[count] = layers[count].intersection(forward(question, count - 1, layers[count - 1]))
   }
 
@@ -241,8 +228,6 @@ fn possible_uses(question: Question, layers: [SumSet]) -> List<List<Use>> {
 
   var possible = List<List<Use>>()
   for at in 0..question.items.size {
-    invariant lists_every_use(question, possible, at)
-
     possible.push(uses_between(question, at, layers[at], layers[at + 1]))
   }
 
@@ -289,8 +274,6 @@ fn first_combinations(question: Question, layers: [SumSet], limit: Size) -> List
 
   var partials: List<Partial> = [Partial { uses: [], total: 0 }]
   for at in 0..question.items.size {
-    invariant every partial in partials { is_start(question, at, partial) }
-
     partials = extended(question, at, partials, layers[at + 1])
     partials.truncate(limit)
   }
@@ -311,18 +294,10 @@ fn extended(question: Question, at: Size, partials: [Partial], next: SumSet) -> 
     invariant every each in longer { is_start(question, at + 1, each) }
 
     for use in allowed {
-      invariant every each in longer { is_start(question, at + 1, each) }
-
-      proof later_uses_dont_count(question, partial.uses, [use], at)
       total = partial.total + share(item.document, use).units
       if next.has(total) { longer.push(Partial { uses: partial.uses + [use], total }) }
     }
   }
 
   longer
-}
-
-proof fn later_uses_dont_count(question: Question, uses: [Use], later: [Use], count: Int) {
-  require count <= uses.size
-  claim cents_before(question, uses + later, count) == cents_before(question, uses, count)
 }

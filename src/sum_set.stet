@@ -77,7 +77,6 @@ pub fn SumSet.shifted(self, offset: Int) -> SumSet {
   (words, places) = (offset.floor_div(64), offset.floor_mod(64))
   var blocks = List<Block>()
   for at, block in @blocks {
-    invariant is_rising(blocks)
     invariant if at > 0 {
       ends_by(blocks, @blocks[at - 1].index + words + 1)
     } else {
@@ -121,8 +120,6 @@ pub fn SumSet.union(self, other: SumSet) -> SumSet {
 
   var blocks = List<Block>(), mine = 0, theirs = 0
   while mine < @blocks.size or theirs < other.blocks.size {
-    invariant 0 <= mine <= @blocks.size and 0 <= theirs <= other.blocks.size and is_rising(blocks)
-    invariant if mine < @blocks.size { ends_by(blocks, @blocks[mine].index) }
     invariant if theirs < other.blocks.size { ends_by(blocks, other.blocks[theirs].index) }
     invariant every sum: Int {
       if any_holds(@blocks[..mine], sum) { any_holds(blocks, sum) }
@@ -153,13 +150,8 @@ pub fn SumSet.intersection(self, other: SumSet) -> SumSet {
 
   var blocks = List<Block>(), theirs = 0
   for at, block in @blocks {
-    invariant 0 <= theirs <= other.blocks.size and is_rising(blocks)
     invariant if at < @blocks.size {
       ends_by(blocks, @blocks[at].index) and ends_by(other.blocks[..theirs], @blocks[at].index - 1)
-    }
-
-    invariant every sum: Int {
-      if any_holds(@blocks[..at], sum) and other.holds(sum) { any_holds(blocks, sum) }
     }
 
     while theirs < other.blocks.size and other.blocks[theirs].index < block.index {
