@@ -161,3 +161,10 @@ test "it agrees on ten documents that have many combinations" {
 
   expect_same_as_model(samples, 1 + rng.below(200), plenty)
 }
+
+test "the largest amounts that a file may hold don't overflow" {
+  large: Money = 3_000_000_000_000_000
+  documents = [credit_note("C", large), invoice("A", large * 2), invoice("B", 0.01)]
+  expect standings(large, documents) == [:in_every, :in_every, :in_none]
+  expect standings(0.01, documents) == [:in_none, :in_none, :in_every]
+}

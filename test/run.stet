@@ -1,22 +1,45 @@
-// Types into the built program, PROGRAM, on a terminal of its own, and checks what it draws.
-//
-// Keep this to starting, a key or two and quitting. Test whole screens with a ui.Session.
+// Types into the built program, PROGRAM, on a terminal of its own, with ledgers of five dozen
+// documents. Whole screens are tested with a ui.Session, in src/view.tests.
 import exec
 import io
 import net
+import random
 import settings
 import tasks
 import extra/tui
 
+type Money = Decimal(2)
+
+// Saves a ledger whose payment is for every other document, and returns the payment's amount.
+fn save_ledger(max_cents: Int) -> Money {
+  var rng = random.new(7), paid: Money = 0
+  var text = "type,reference,date,amount,discount,discount_by\n"
+  for number in 0..60 {
+    amount = Money.units(100 + rng.below(max_cents))
+    is_credit = number % 9 == 8
+    kind = if is_credit { "credit note" } else { "invoice" }
+    terms = if number % 3 == 0 { "2%,2026-03-10" } else { "," }
+    text.add("{kind},D-{number},2026-03-01,{amount},{terms}\n")
+    if number % 2 == 0 {
+      paid += if is_credit { -amount } else { amount }
+    }
+  }
+
+  io.save("ledger.csv", "{text}payment,BACS 7,2026-03-10,{paid},,\n")
+  paid
+}
+
 // Plays the program's output on `screen`, which is a terminal emulator, until that shows `text`.
 fn wait_for(terminal: net.Conn, edit screen: tui.Pane, text: Str) {
   while not screen.frame(0).text().contains(text) {
-    output = tasks.limit_waits(10s, () => terminal.next()) catch _ { none }
+    output = tasks.limit_waits(30s, () => terminal.next()) catch _ { none }
     _ = screen.push(output else panic("it didn't show {text}, but {screen.frame(0).text()}"))
   }
 }
 
-fn main() {
+// Types each step's keys and waits for its text, and then types `last`, which has to end the
+// program. Returns what's left on the terminal.
+fn play(steps: [(Str, Str)], last: Str) -> Text {
   program = settings.program("PROGRAM") else panic("PROGRAM isn't set")
   options = exec.Start {
     input: :terminal,
@@ -26,23 +49,32 @@ fn main() {
     input_permit: exec.any_input(),
   }
 
-  io.save(
-    "ledger.csv",
-    """
-      type,reference,date,amount
-      invoice,INV-1,2026-03-01,100.00
-      payment,BACS 7,2026-03-10,100.00
-      """,
-  )
   :started(child) = exec.start("{program} ledger.csv", options) else panic("it didn't start")
   terminal = Exec.stream(child, :input) else panic("it has no terminal")
   var screen = tui.Pane.new(80, 24, 0)
   wait_for(terminal, edit screen, "BACS 7")
-  terminal.add("\r".bytes)
-  wait_for(terminal, edit screen, "In every combination (1)")
-  terminal.add("q".bytes)
+  for (keys, text) in steps {
+    terminal.add(keys.bytes)
+    wait_for(terminal, edit screen, text)
+  }
 
   // Read to the end, since it can't end while the terminal's buffer is full.
-  while tasks.limit_waits(10s, () => terminal.next()) is not none {}
+  terminal.add(last.bytes)
+  while tasks.limit_waits(30s, () => terminal.next()) is some(output) { _ = screen.push(output) }
   if not exec.wait_for_end(child) is :exited(0) { panic("it didn't end cleanly") }
+  screen.frame(0).text()
+}
+
+fn main() {
+  paid = save_ledger(500_000).text().with_commas()
+  printed = play(
+    [("\r", "More than 200"), ("p", "In every combination (1)"), ("\r", "Other combinations")],
+    "\r",
+  )
+  if not printed.lines().any(line => line.words().list() == ["Total", paid]) {
+    panic("it didn't print a total of {paid}, but {printed}")
+  }
+
+  _ = save_ledger(1_000_000_000_000)
+  _ = play([("\r", "Not known (60)"), ("\r", "There's no combination to print")], "q")
 }
