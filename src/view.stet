@@ -5,7 +5,7 @@ import extra/tui { Style }
 import ./app { App }
 import ./document_list
 import ./inquiry { Inquiry }
-import ./ledger { Payment, money_text }
+import ./ledger { Document, Payment, money_text }
 
 // A list's item may begin with a heading, so the rows highlight themselves.
 pub const theme = ui.Theme { selection: Style {}, inactive_selection: Style {} }
@@ -61,7 +61,12 @@ fn documents_screen(edit app: App) {
   app.document = document_list.show(app.inquiry(), app.document)
   ui.separator()
 
-  if not app.notice.is_empty() { ui.text(app.notice, warning) }
+  if app.notice.is_empty() {
+    ui.text(details(app.ledger.documents[app.document]))
+  } else {
+    ui.text(app.notice, warning)
+  }
+
   document_keys(edit app)
 }
 
@@ -117,6 +122,13 @@ fn preview_screen(edit app: App, text: Str) {
 
 fn heading(payment: Payment) -> Text {
   "Payment of {money_text(payment.amount)} on {payment.date}, {payment.reference}"
+}
+
+// The list has no room for a deadline, and may cut a long reference short.
+fn details(document: Document) -> Text {
+  name = "{document.kind.title} {document.reference}"
+  terms = document.discount else return name
+  "{name}, with {money_text(terms.amount)} off if paid by {terms.deadline}"
 }
 
 fn summary(inquiry: Inquiry) {

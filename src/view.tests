@@ -1,5 +1,5 @@
 // A Session runs the view with no terminal.
-import ./ledger { Document, Ledger }
+import ./ledger { Ledger }
 import ./samples { credit_note, invoice, march, payment_on_10th, with_discount }
 
 const down = "\x1b[B"
@@ -178,4 +178,9 @@ test "an invoice that's dated later still shows its discount" {
   var app = sample_app()
   app.ledger.documents[3] = with_discount(app.ledger.documents[3], 3, 20)
   expect type_keys(edit app, ["\r"]).contains("C 2026-03-11 30.00 later, 3.00 off")
+}
+
+test "the document under the cursor is spelled out below the list" {
+  expect screen_after(["\r"]).contains("Invoice A, with 10.00 off if paid by 2026-03-10\n")
+  expect screen_after(["\r", down]).contains("Credit note CN\n")
 }
