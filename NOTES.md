@@ -16,3 +16,19 @@
 5. If the search is cut short, nothing is labeled certain or impossible.
 6. Every combination has what I pinned, and nothing that I excluded.
 7. The explanation that's printed is the combination that I chose.
+
+## Other rules that a user would notice
+- A percentage discount is rounded to the nearest cent on each invoice, and a half goes up. One that
+  rounds to nothing is no discount. Only an invoice can have one, and it's less than the invoice.
+- The first bad row stops the file from loading, with its line number and exit code 1.
+- Two invoices, or two credit notes, can't share a reference, whatever its case.
+- An amount has a decimal point and two places at most, and may have commas between thousands. It
+  can't be zero. Credit notes, and payments, may be all negative or all positive, but not mixed.
+- A file's amounts can total 10,000,000,000,000,000 at most, so that the sums are exact.
+- The file's separator may be a comma, a semicolon, a tab or a bar.
+- Documents and payments are listed oldest first.
+- At most 200 combinations are offered, and those that settle older documents come first.
+- If no combination fits, every document is "in no combination", even one that's pinned.
+- Any offered combination can be printed. If others fit too, the preview warns of that.
+- Each payment is explained by itself and keeps its own marks until the program ends. Nothing is
+  saved, so take settled documents out of the file before you explain the next payment.
