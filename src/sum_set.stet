@@ -3,14 +3,21 @@
 // small in both cases.
 
 // Bit n says whether the set has the sum `index * 64 + n`.
-data Block { index: Int, bits: u64 }
+data Block { index: Index, bits: u64 }
+
+// These are the blocks whose sums fit in an Int.
+type Index = Int where -(1 << 57) <= it < 1 << 57
 
 pub type SumSet { blocks: List<Block> }
   claim is_rising(@blocks)
 
 pub const bytes_per_block = 16
 
-pub spec fn SumSet.holds(self, sum: Int) -> Bool { any_holds(@blocks, sum) }
+pub spec fn SumSet.holds(self, sum: Int) -> Bool {
+  claim if result { Int.min_value() <= sum <= Int.max_value() }
+
+  any_holds(@blocks, sum)
+}
 
 spec fn is_rising(blocks: [Block]) -> Bool {
   every later in 0..blocks.size {
@@ -34,10 +41,16 @@ spec fn is_set(bits: u64, position: Int) -> Bool {
   0 <= position < 64 and ((bits >> position) & 1) == 1
 }
 
+spec fn least_sum(block: Block) -> Int {
+  claim if block.bits != 0 { block_holds(block, result) }
+
+  block.index * 64 + block.bits.trailing_zeros()
+}
+
 pub fn SumSet.empty() -> SumSet { SumSet { blocks: [] } }
 
 pub fn SumSet.only(sum: Int) -> SumSet {
-  claim result.holds(sum)
+  claim every other: Int { result.holds(other) == (other == sum) }
 
   SumSet { blocks: [Block { index: sum.floor_div(64), bits: u64(1) << sum.floor_mod(64) }] }
 }
@@ -47,12 +60,20 @@ pub fn SumSet.is_empty(self) -> Bool {
     if @holds(sum) { not result }
   }
 
+  claim result or any sum: Int { @holds(sum) }
+
+  prove every block in @blocks {
+    if block.bits != 0 { @holds(least_sum(block)) }
+  }
+
   @blocks.all(block => block.bits == 0)
 }
 
 pub fn SumSet.block_count(self) -> Size { @blocks.size }
 
 pub fn SumSet.has(self, sum: Int) -> Bool {
+  claim result == @holds(sum)
+
   index = sum.floor_div(64)
   block = @blocks.get(@blocks.partition_point(each => each.index < index)) else return false
   block.index == index and ((block.bits >> sum.floor_mod(64)) & 1) == 1
@@ -64,15 +85,17 @@ pub fn SumSet.near(self, low: Int, high: Int) -> SumSet {
     if @holds(sum) and low <= sum <= high { result.holds(sum) }
   }
 
+  claim every sum: Int {
+    if result.holds(sum) { @holds(sum) }
+  }
+
   (first, last) = (low.floor_div(64), high.floor_div(64))
   SumSet { blocks: @blocks.filter(block => first <= block.index <= last) }
 }
 
 // Adds `offset` to every sum.
 pub fn SumSet.shifted(self, offset: Int) -> SumSet {
-  claim every sum: Int {
-    if @holds(sum - offset) { result.holds(sum) }
-  }
+  claim every sum: Int { result.holds(sum) == @holds(sum - offset) }
 
   (words, places) = (offset.floor_div(64), offset.floor_mod(64))
   var blocks = List<Block>()
@@ -85,6 +108,10 @@ pub fn SumSet.shifted(self, offset: Int) -> SumSet {
 
     invariant every sum: Int {
       if any_holds(@blocks[..at], sum - offset) { any_holds(blocks, sum) }
+    }
+
+    invariant every sum: Int {
+      if any_holds(blocks, sum) { @holds(sum - offset) }
     }
 
     proof shift_splits(block, offset)
@@ -102,7 +129,7 @@ fn add_last(edit blocks: List<Block>, block: Block) {
   proved require is_rising(blocks) and ends_by(blocks, block.index)
   claim is_rising(blocks) and ends_by(blocks, block.index)
   claim every sum: Int {
-    if any_holds(old blocks, sum) or block_holds(block, sum) { any_holds(blocks, sum) }
+    any_holds(blocks, sum) == (any_holds(old blocks, sum) or block_holds(block, sum))
   }
 
   if block.bits == 0 { return }
@@ -114,9 +141,7 @@ fn add_last(edit blocks: List<Block>, block: Block) {
 }
 
 pub fn SumSet.union(self, other: SumSet) -> SumSet {
-  claim every sum: Int {
-    if @holds(sum) or other.holds(sum) { result.holds(sum) }
-  }
+  claim every sum: Int { result.holds(sum) == (@holds(sum) or other.holds(sum)) }
 
   var blocks = List<Block>(), mine = 0, theirs = 0
   while mine < @blocks.size or theirs < other.blocks.size {
@@ -127,6 +152,10 @@ pub fn SumSet.union(self, other: SumSet) -> SumSet {
 
     invariant every sum: Int {
       if any_holds(other.blocks[..theirs], sum) { any_holds(blocks, sum) }
+    }
+
+    invariant every sum: Int {
+      if any_holds(blocks, sum) { @holds(sum) or other.holds(sum) }
     }
 
     is_mine_next = theirs == other.blocks.size
@@ -144,14 +173,16 @@ pub fn SumSet.union(self, other: SumSet) -> SumSet {
 }
 
 pub fn SumSet.intersection(self, other: SumSet) -> SumSet {
-  claim every sum: Int {
-    if @holds(sum) and other.holds(sum) { result.holds(sum) }
-  }
+  claim every sum: Int { result.holds(sum) == (@holds(sum) and other.holds(sum)) }
 
   var blocks = List<Block>(), theirs = 0
   for at, block in @blocks {
     invariant if at < @blocks.size {
       ends_by(blocks, @blocks[at].index) and ends_by(other.blocks[..theirs], @blocks[at].index - 1)
+    }
+
+    invariant every sum: Int {
+      if any_holds(blocks, sum) { @holds(sum) and other.holds(sum) }
     }
 
     while theirs < other.blocks.size and other.blocks[theirs].index < block.index {
@@ -174,11 +205,10 @@ proof fn shift_splits(block: Block, offset: Int) {
   spec places = offset.floor_mod(64)
   spec index = block.index + offset.floor_div(64)
   claim every sum: Int {
-    if block_holds(block, sum - offset) {
-      (sum.floor_div(64) == index and is_set(block.bits <<% places, sum.floor_mod(64)))
+    block_holds(block, sum - offset)
+      == ((sum.floor_div(64) == index and is_set(block.bits <<% places, sum.floor_mod(64)))
         or (places > 0
           and sum.floor_div(64) == index + 1
-          and is_set(block.bits >> (64 - places), sum.floor_mod(64)))
-    }
+          and is_set(block.bits >> (64 - places), sum.floor_mod(64))))
   }
 }
