@@ -1,6 +1,6 @@
 // The work on one payment: what the clerk has said about it, and what follows from that.
 import ./explanation
-import ./question { Mark, Question, Use, explains }
+import ./question { Mark, Question, Use, explains, is_possible }
 import ./search { Outcome, Standing, is_sound }
 
 pub type Inquiry {
@@ -73,6 +73,12 @@ pub fn Inquiry.standing(self, at: Size) -> Standing {
     }
   }
 
+  // A document that's "in every" or "in some" is in one that fits, and "in some" isn't in all.
+  claim if result is :in_every | :in_some {
+    is_possible(@question, at, :in_full) or is_possible(@question, at, :discounted)
+  }
+
+  claim if result == :in_some { is_possible(@question, at, :left_out) }
   claim (result == :unknown) == (@outcome is :cut_short)
 
   @outcome.standing(at)

@@ -21,6 +21,12 @@ pub spec fn explains(question: Question, uses: [Use]) -> Bool {
     and cents_before(question, uses, uses.size) == question.payment.amount.units
 }
 
+// Says whether some right answer uses the document at this position in this way.
+pub spec fn is_possible(question: Question, at: Int, use: Use) -> Bool {
+  0 <= at < question.items.size
+    and any uses: List<Use> { explains(question, uses) and uses[at] == use }
+}
+
 pub spec fn is_allowed(item: Item, use: Use, payment: Payment) -> Bool {
   was_in_time = item.document.discount is some(terms) and payment.date <= terms.deadline
   (use != :discounted or was_in_time) and match item.mark {

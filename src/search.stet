@@ -3,7 +3,10 @@
 // A combination is a path of running totals, from 0 before the first document to the payment after
 // the last. Layer n is the set of totals that a path can have after n documents. The layers are
 // built from both ends until they meet, and then narrowed to the totals that lie on a whole path.
-import ./question { Question, Use, cents_before, cents_of, explains, is_allowed, share }
+import ./paths { is_reached, leads_on }
+import ./question {
+  Question, Use, cents_before, cents_of, explains, is_allowed, is_possible, share,
+}
 import ./sum_set { SumSet }
 
 // Each extra combination is only more for the clerk to page through, and no label depends on them.
@@ -22,11 +25,18 @@ pub type Outcome = finished(Findings) | cut_short
 
 pub type Standing = in_every | in_some | in_none | unknown
 
-// Every offered combination is right, and no right one uses a document in a way that isn't listed.
+// Every offered combination is right, and the listed uses are just those that right ones have.
 pub spec fn is_sound(question: Question, outcome: Outcome) -> Bool {
   :finished(findings) = outcome else return true
   (every uses in findings.combinations { explains(question, uses) })
     and lists_every_use(question, findings.possible_uses, question.items.size)
+    and lists_only_possible(question, findings.possible_uses)
+}
+
+pub spec fn lists_only_possible(question: Question, possible: [List<Use>]) -> Bool {
+  every at in 0..possible.size {
+    every use in possible[at] { is_possible(question, at, use) }
+  }
 }
 
 pub spec fn lists_every_use(question: Question, possible: [List<Use>], count: Int) -> Bool {
@@ -71,6 +81,25 @@ spec fn all_cover(question: Question, layers: [SumSet]) -> Bool {
     and every count in 0..layers.size { covers(question, count, layers[count]) }
 }
 
+spec fn all_reached(question: Question, count: Int, totals: SumSet) -> Bool {
+  every total: Int {
+    if totals.holds(total) { is_reached(question, count, total) }
+  }
+}
+
+spec fn all_lead_on(question: Question, count: Int, totals: SumSet) -> Bool {
+  every total: Int {
+    if totals.holds(total) { leads_on(question, count, total) }
+  }
+}
+
+// The layers have no total that's off every path. Nothing follows the last layer, so it needn't be
+// reached.
+spec fn are_narrow(question: Question, layers: [SumSet]) -> Bool {
+  (every count in 0..layers.size - 1 { all_reached(question, count, layers[count]) })
+    and every count in 0..layers.size { all_lead_on(question, count, layers[count]) }
+}
+
 spec fn totals_fit(question: Question) -> Bool {
   every uses: List<Use> {
     if explains(question, uses) {
@@ -90,6 +119,13 @@ fn steps(question: Question, at: Size) -> List<Int> {
     }
   }
 
+  claim every step in result {
+    any use: Use {
+      is_allowed(question.items[at], use, question.payment)
+        and step == cents_of(question.items[at].document, use)
+    }
+  }
+
   item = question.items[at]
   item.allowed_uses(question.payment).map(use => share(item.document, use).units)
 }
@@ -98,6 +134,12 @@ fn spread(totals: SumSet, offsets: [Int]) -> SumSet {
   claim every sum: Int {
     every offset in offsets {
       if totals.holds(sum - offset) { result.holds(sum) }
+    }
+  }
+
+  claim every sum: Int {
+    if result.holds(sum) {
+      any offset in offsets { totals.holds(sum - offset) }
     }
   }
 
@@ -111,6 +153,7 @@ fn spread(totals: SumSet, offsets: [Int]) -> SumSet {
 fn forward(question: Question, at: Size, before: SumSet) -> SumSet {
   proved require totals_fit(question) and covers(question, at, before)
   claim covers(question, at + 1, result)
+  claim if all_reached(question, at, before) { all_reached(question, at + 1, result) }
 
   spread(before, steps(question, at))
 }
@@ -119,6 +162,7 @@ fn forward(question: Question, at: Size, before: SumSet) -> SumSet {
 fn backward(question: Question, at: Size, after: SumSet) -> SumSet {
   proved require totals_fit(question) and covers(question, at + 1, after)
   claim covers(question, at, result)
+  claim if all_lead_on(question, at + 1, after) { all_lead_on(question, at, result) }
 
   spread(after, steps(question, at).map(step => -step))
 }
@@ -160,6 +204,9 @@ fn within_reach(question: Question, bounds: [Bounds], count: Size, totals: SumSe
   proved require bounds.size == question.items.size + 1 and are_bounds(question, bounds)
   proved require covers(question, count, totals)
   claim covers(question, count, result)
+  claim every total: Int {
+    if result.holds(total) { totals.holds(total) }
+  }
 
   (so_far, all) = (bounds[count], bounds[question.items.size])
   target = question.payment.amount.units
@@ -171,7 +218,7 @@ fn within_reach(question: Question, bounds: [Bounds], count: Size, totals: SumSe
 
 // Returns none if the layers need more than `max_blocks`.
 fn find_layers(question: Question, max_blocks: Size) -> List<SumSet>? {
-  claim if result is some(found) { all_cover(question, found) }
+  claim if result is some(found) { all_cover(question, found) and are_narrow(question, found) }
 
   count = question.items.size
   bounds = running_bounds(question)
@@ -185,6 +232,12 @@ fn find_layers(question: Question, max_blocks: Size) -> List<SumSet>? {
     invariant every at in 0..=count {
       if at <= front or at >= back { covers(question, at, layers[at]) }
     }
+
+    invariant every at in 0..=front {
+      if at < count { all_reached(question, at, layers[at]) }
+    }
+
+    invariant every at in back..=count { all_lead_on(question, at, layers[at]) }
 
     if layers[front].block_count() <= layers[back].block_count() {
       reached = forward(question, front, layers[front])
@@ -209,22 +262,32 @@ fn find_layers(question: Question, max_blocks: Size) -> List<SumSet>? {
 // lead to the payment. This keeps those that do both.
 fn narrow(question: Question, meeting: Size, edit layers: List<SumSet>) {
   proved require totals_fit(question) and all_cover(question, layers)
-  claim all_cover(question, layers)
+  proved require meeting < layers.size and (meeting > 0 or layers.size == 1)
+  proved require every at in 0..meeting { all_reached(question, at, layers[at]) }
+  proved require every at in meeting..layers.size { all_lead_on(question, at, layers[at]) }
+  claim all_cover(question, layers) and are_narrow(question, layers)
 
   for count in max(meeting, 1)..layers.size {
+    invariant all_cover(question, layers)
+    invariant every at in 0..min(count, layers.size - 1) { all_reached(question, at, layers[at]) }
+    invariant every at in meeting..layers.size { all_lead_on(question, at, layers[at]) }
+
     layers[count] = layers[count].intersection(forward(question, count - 1, layers[count - 1]))
   }
 
   for count in reverse 0..meeting {
     invariant all_cover(question, layers)
+    invariant every at in 0..layers.size - 1 { all_reached(question, at, layers[at]) }
+    invariant every at in count..layers.size { all_lead_on(question, at, layers[at]) }
 
     layers[count] = layers[count].intersection(backward(question, count, layers[count + 1]))
   }
 }
 
 fn possible_uses(question: Question, layers: [SumSet]) -> List<List<Use>> {
-  proved require all_cover(question, layers)
+  proved require all_cover(question, layers) and are_narrow(question, layers)
   claim lists_every_use(question, result, question.items.size)
+  claim lists_only_possible(question, result)
 
   var possible = List<List<Use>>()
   for at in 0..question.items.size {
@@ -238,11 +301,26 @@ fn possible_uses(question: Question, layers: [SumSet]) -> List<List<Use>> {
 fn uses_between(question: Question, at: Size, before: SumSet, after: SumSet) -> List<Use> {
   require at < question.items.size
   proved require covers(question, at, before) and covers(question, at + 1, after)
+  proved require all_reached(question, at, before) and all_lead_on(question, at + 1, after)
   claim every uses: List<Use> {
     if explains(question, uses) { result.has(uses[at]) }
   }
 
+  claim every use in result { is_possible(question, at, use) }
+
   item = question.items[at]
+  prove every use: Use {
+    every total: Int {
+      if is_allowed(item, use, question.payment)
+          and before.holds(total - cents_of(item.document, use))
+          and after.holds(total) {
+        is_possible(question, at, use)
+      }
+    }
+  } by {
+    paths.halves_join(question, at, total, use)
+  }
+
   item.allowed_uses(question.payment)
     .filter(use => is_step(before, share(item.document, use).units, after))
 }
@@ -250,6 +328,10 @@ fn uses_between(question: Question, at: Size, before: SumSet, after: SumSet) -> 
 fn is_step(before: SumSet, offset: Int, after: SumSet) -> Bool {
   claim every sum: Int {
     if before.holds(sum - offset) and after.holds(sum) { result }
+  }
+
+  claim if result {
+    any sum: Int { before.holds(sum - offset) and after.holds(sum) }
   }
 
   not before.shifted(offset).intersection(after).is_empty()
