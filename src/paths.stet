@@ -71,7 +71,7 @@ spec fn start_for(question: Question, count: Int, total: Int) -> [Use] {
 }
 
 // A right combination that has this start, if there is one.
-spec fn completed(question: Question, start: [Use], total: Int) -> [Use] {
+pub spec fn completed(question: Question, start: [Use], total: Int) -> [Use] {
   claim if is_start(question, start, total) and leads_on(question, start.size, total) {
     explains(question, result) and start.is_prefix_of(result)
   }

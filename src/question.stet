@@ -76,6 +76,9 @@ table Mark.permits(self, use: Use) -> Bool {
 // The ways in which a combination may use the item.
 pub fn Item.allowed_uses(self, payment: Payment) -> List<Use> {
   claim every use: Use { result.has(use) == is_allowed(self, use, payment) }
+  claim every later in 0..result.size {
+    every earlier in 0..later { result[earlier] != result[later] }
+  }
 
   can_discount = earned_discount(@document, payment) is not none
   Use.all.filter(use => @mark.permits(use) and (use != :discounted or can_discount))

@@ -3,7 +3,7 @@
 // A combination is a path of running totals, from 0 before the first document to the payment after
 // the last. Layer n is the set of totals that a path can have after n documents. The layers are
 // built from both ends until they meet, and then narrowed to the totals that lie on a whole path.
-import ./paths { is_reached, leads_on }
+import ./paths { is_reached, is_start, leads_on }
 import ./question {
   Question, Use, cents_before, cents_of, explains, is_allowed, is_possible, share,
 }
@@ -25,12 +25,28 @@ pub type Outcome = finished(Findings) | cut_short
 
 pub type Standing = in_every | in_some | in_none | unknown
 
-// Every offered combination is right, and the listed uses are just those that right ones have.
+// The offered combinations and the listed uses are just the right ones.
 pub spec fn is_sound(question: Question, outcome: Outcome) -> Bool {
   :finished(findings) = outcome else return true
   (every uses in findings.combinations { explains(question, uses) })
+    and has_no_repeats(findings.combinations)
+    and findings.has_more == not has_every_answer(question, findings.combinations)
+    and findings.combinations.size <= max_offered
+    and (not findings.has_more or findings.combinations.size == max_offered)
     and lists_every_use(question, findings.possible_uses, question.items.size)
     and lists_only_possible(question, findings.possible_uses)
+}
+
+pub spec fn has_no_repeats(combinations: [List<Use>]) -> Bool {
+  every later in 0..combinations.size {
+    every earlier in 0..later { combinations[earlier] != combinations[later] }
+  }
+}
+
+pub spec fn has_every_answer(question: Question, combinations: [List<Use>]) -> Bool {
+  every uses: List<Use> {
+    if explains(question, uses) { combinations.has(uses) }
+  }
 }
 
 pub spec fn lists_only_possible(question: Question, possible: [List<Use>]) -> Bool {
@@ -62,6 +78,11 @@ pub fn search(question: Question, max_bytes: Size) -> Outcome {
 
   var combinations = first_combinations(question, layers, max_offered + 1)
   has_more = combinations.size > max_offered
+  prove if has_more {
+    explains(question, combinations[max_offered])
+      and not combinations[..max_offered].has(combinations[max_offered])
+  }
+
   combinations.truncate(max_offered)
   :finished(Findings { possible_uses: possible_uses(question, layers), combinations, has_more })
 }
@@ -340,22 +361,44 @@ fn is_step(before: SumSet, offset: Int, after: SumSet) -> Bool {
 // The start of a combination, and what it adds up to.
 data Partial { uses: List<Use>, total: Int }
 
-spec fn is_start(question: Question, count: Int, partial: Partial) -> Bool {
-  partial.uses.size == count
-    and count <= question.items.size
-    and (every at in 0..count {
-      is_allowed(question.items[at], partial.uses[at], question.payment)
-    })
-    and partial.total == cents_before(question, partial.uses, count)
+// Says whether these are different starts, each for `count` documents.
+spec fn are_starts(question: Question, count: Int, partials: [Partial]) -> Bool {
+  (every partial in partials {
+    partial.uses.size == count and is_start(question, partial.uses, partial.total)
+  })
+    and every later in 0..partials.size {
+      every earlier in 0..later { partials[earlier].uses != partials[later].uses }
+    }
+}
+
+spec fn has_start_of(partials: [Partial], count: Int, uses: [Use]) -> Bool {
+  0 <= count <= uses.size and any partial in partials { partial.uses == uses[..count] }
+}
+
+spec fn has_every_start(question: Question, count: Int, partials: [Partial]) -> Bool {
+  every uses: List<Use> {
+    if explains(question, uses) { has_start_of(partials, count, uses) }
+  }
+}
+
+spec fn has_no_dead_end(question: Question, count: Int, partials: [Partial]) -> Bool {
+  every partial in partials { leads_on(question, count, partial.total) }
 }
 
 // Every total in a layer leads to the payment, so no partial combination is a dead end, and it's
 // enough to keep the first `limit` of them at each step.
 fn first_combinations(question: Question, layers: [SumSet], limit: Size) -> List<List<Use>> {
+  proved require all_cover(question, layers) and are_narrow(question, layers) and limit > 1
   claim every uses in result { explains(question, uses) }
+  claim has_no_repeats(result)
+  claim result.size >= limit or has_every_answer(question, result)
 
   var partials: List<Partial> = [Partial { uses: [], total: 0 }]
   for at in 0..question.items.size {
+    invariant are_starts(question, at, partials)
+    invariant if at == 0 { partials.size == 1 } else { has_no_dead_end(question, at, partials) }
+    invariant partials.size >= limit or has_every_start(question, at, partials)
+
     partials = extended(question, at, partials, layers[at + 1])
     partials.truncate(limit)
   }
@@ -366,19 +409,75 @@ fn first_combinations(question: Question, layers: [SumSet], limit: Size) -> List
 
 // Adds the document at this position to each partial combination, in each way that reaches `next`.
 fn extended(question: Question, at: Size, partials: [Partial], next: SumSet) -> List<Partial> {
-  proved require every partial in partials { is_start(question, at, partial) }
-  claim every partial in result { is_start(question, at + 1, partial) }
+  proved require are_starts(question, at, partials)
+  proved require covers(question, at + 1, next) and all_lead_on(question, at + 1, next)
+  claim are_starts(question, at + 1, result) and has_no_dead_end(question, at + 1, result)
+  claim if has_no_dead_end(question, at, partials) { result.size >= partials.size }
+  claim if has_every_start(question, at, partials) { has_every_start(question, at + 1, result) }
+
+  var longer = List<Partial>()
+  for done, partial in partials {
+    invariant are_starts(question, at + 1, longer) and has_no_dead_end(question, at + 1, longer)
+    invariant if has_no_dead_end(question, at, partials) { longer.size >= done }
+    invariant every each in longer { has_start_of(partials[..done], at, each.uses) }
+    invariant every uses: List<Use> {
+      if explains(question, uses) and has_start_of(partials[..done], at, uses) {
+        has_start_of(longer, at + 1, uses)
+      }
+    }
+
+    longer.append(branches(question, at, partial, next))
+  }
+
+  longer
+}
+
+// The same, for one partial combination.
+fn branches(question: Question, at: Size, partial: Partial, next: SumSet) -> List<Partial> {
+  require at < question.items.size
+  proved require partial.uses.size == at and is_start(question, partial.uses, partial.total)
+  proved require covers(question, at + 1, next) and all_lead_on(question, at + 1, next)
+  claim are_starts(question, at + 1, result) and has_no_dead_end(question, at + 1, result)
+  claim every each in result { each.uses[..at] == partial.uses }
+  claim if leads_on(question, at, partial.total) { result.size > 0 }
+  claim every uses: List<Use> {
+    if explains(question, uses) and uses[..at] == partial.uses {
+      has_start_of(result, at + 1, uses)
+    }
+  }
 
   item = question.items[at]
+  prove every uses: List<Use> {
+    if explains(question, uses) and uses[..at] == partial.uses {
+      next.holds(partial.total + cents_of(item.document, uses[at]))
+        and uses[..at + 1] == partial.uses + [uses[at]]
+    }
+  } by {
+    paths.same_start_same_total(question, uses, partial.uses, at)
+  }
+
   allowed = item.allowed_uses(question.payment)
   var longer = List<Partial>()
-  for partial in partials {
-    invariant every each in longer { is_start(question, at + 1, each) }
-
-    for use in allowed {
-      total = partial.total + share(item.document, use).units
-      if next.has(total) { longer.push(Partial { uses: partial.uses + [use], total }) }
+  for done, use in allowed {
+    invariant are_starts(question, at + 1, longer) and has_no_dead_end(question, at + 1, longer)
+    invariant every each in longer {
+      each.uses[..at] == partial.uses and allowed[..done].has(each.uses[at])
     }
+
+    invariant every tried in allowed[..done] {
+      if next.holds(partial.total + cents_of(item.document, tried)) {
+        any each in longer { each.uses == partial.uses + [tried] }
+      }
+    }
+
+    proof paths.start_grows(question, partial.uses, partial.total, use)
+    total = partial.total + share(item.document, use).units
+    if next.has(total) { longer.push(Partial { uses: partial.uses + [use], total }) }
+  }
+
+  spec whole = paths.completed(question, partial.uses, partial.total)
+  prove if leads_on(question, at, partial.total) {
+    explains(question, whole) and whole[..at] == partial.uses
   }
 
   longer
