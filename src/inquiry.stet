@@ -1,7 +1,7 @@
 // The work on one payment: what the clerk has said about it, and what follows from that.
 import ./explanation
 import ./question { Mark, Question, Use, explains, is_possible }
-import ./search { Outcome, Standing, is_sound }
+import ./search { Outcome, Standing, has_every_answer, has_no_repeats, is_sound }
 
 pub type Inquiry {
   pub readonly question: Question,
@@ -14,6 +14,10 @@ pub type Inquiry {
 }
   // The outcome is never left over from earlier marks.
   claim is_sound(@question, @outcome)
+  claim @shown == 0 or (@outcome is :finished(findings) and @shown < findings.combinations.size)
+
+// How many combinations fit.
+pub type FitCount = exactly(Size) | more_than(Size) | unknown
 
 pub fn Inquiry.new(question: Question, max_bytes: Size) -> Inquiry {
   Inquiry { question, outcome: search.search(question, max_bytes), max_bytes }
@@ -88,6 +92,11 @@ pub fn Inquiry.standing(self, at: Size) -> Standing {
 pub fn Inquiry.combination(self) -> List<Use>? {
   claim if result is some(uses) { explains(@question, uses) }
 
+  // After a finished search there is one, unless none fits.
+  claim if result is none and @outcome is :finished(_) {
+    every uses: List<Use> { not explains(@question, uses) }
+  }
+
   :finished(findings) = @outcome else return none
   try findings.combinations.get(@shown)
 }
@@ -97,7 +106,48 @@ pub fn Inquiry.explain(self, supplier: Str?) -> Text? {
   explanation.write(@question, try @combination(), supplier)
 }
 
+pub fn Inquiry.fit_count(self) -> FitCount {
+  claim match result {
+    :exactly(count) => any all: List<List<Use>> {
+      are_different_answers(@question, all, count) and has_every_answer(@question, all)
+    }
+    :more_than(count) => any few: List<List<Use>> {
+      are_different_answers(@question, few, count) and not has_every_answer(@question, few)
+    }
+    :unknown => @outcome is :cut_short
+  }
+
+  claim if @outcome is :cut_short { result == :unknown }
+
+  // The clerk is never told that nothing fits, or that only this does, while something else does.
+  claim every uses: List<Use> {
+    if explains(@question, uses) {
+      result != :exactly(0) and (result != :exactly(1) or @combination() == uses)
+    }
+  }
+
+  :finished(findings) = @outcome else return :unknown
+  offered = findings.combinations.size
+  if findings.has_more { :more_than(offered) } else { :exactly(offered) }
+}
+
+pub spec fn are_different_answers(question: Question, answers: [List<Use>], count: Int) -> Bool {
+  answers.size == count
+    and has_no_repeats(answers)
+    and every uses in answers { explains(question, uses) }
+}
+
+// Says whether the preview needs its warning.
 pub fn Inquiry.has_several(self) -> Bool {
+  claim if @combination() is some(chosen) {
+    result == any other: List<Use> { explains(@question, other) and other != chosen }
+  }
+
+  prove if @outcome is :finished(found) and found.combinations.size > 1 {
+    (first, second) = (found.combinations[0], found.combinations[1])
+    explains(@question, first) and explains(@question, second) and first != second
+  }
+
   @outcome is :finished(findings) and findings.combinations.size > 1
 }
 
@@ -109,11 +159,25 @@ pub fn Inquiry.page(edit self, step: Int) {
 }
 
 // The documents' positions, with those that are in every combination first and those in none last.
-pub fn Inquiry.grouped(self) -> List<Size> { @positions().sorted_by(at => Int(@standing(at))) }
+pub fn Inquiry.grouped(self) -> List<Size> {
+  claim result.size == @question.items.size
+  claim every at in 0..@question.items.size { result.has(at) }
+
+  @positions().sorted_by(at => Int(@standing(at)))
+}
 
 // The positions of the documents that still need a decision, in the ledger's order. An invoice may
 // be in every combination, and be discounted in only some.
 pub fn Inquiry.in_doubt(self) -> List<Size> {
+  // No document that two right combinations disagree about is passed over.
+  claim every one: List<Use> {
+    every other: List<Use> {
+      if explains(@question, one) and explains(@question, other) {
+        every at in 0..@question.items.size { one[at] == other[at] or result.has(at) }
+      }
+    }
+  }
+
   @positions().filter(at => match @outcome {
     :finished(findings) => findings.possible_uses[at].size > 1
     :cut_short => @question.items[at].allowed_uses(@question.payment).size > 1

@@ -132,20 +132,15 @@ fn details(document: Document) -> Text {
 }
 
 fn summary(inquiry: Inquiry) {
-  :finished(findings) = inquiry.outcome else return ui.text(
-    "The search was cut short. Pin or exclude some documents to finish it.",
-    warning,
-  )
-
-  count = findings.combinations.size
-  match count {
-    0 if inquiry.marks().any(mark => mark != :unmarked) =>
+  match inquiry.fit_count() {
+    :unknown =>
+      ui.text("The search was cut short. Pin or exclude some documents to finish it.", warning)
+    :exactly(0) if inquiry.marks().any(mark => mark != :unmarked) =>
       ui.text("No combination fits with these pins and exclusions.", warning)
-    0 => ui.text("No combination of these documents adds up to the payment.", warning)
-    1 => ui.text("Exactly one combination fits.", Style { color: :green, bold: true })
-    _ if findings.has_more =>
-      ui.text("More than {count} combinations fit. The groups cover them all.")
-    else => ui.text("{count} combinations fit.")
+    :exactly(0) => ui.text("No combination of these documents adds up to the payment.", warning)
+    :exactly(1) => ui.text("Exactly one combination fits.", Style { color: :green, bold: true })
+    :exactly(count) => ui.text("{count} combinations fit.")
+    :more_than(count) => ui.text("More than {count} combinations fit. The groups cover them all.")
   }
 }
 
