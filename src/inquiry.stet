@@ -10,23 +10,64 @@ pub type Inquiry {
   pub readonly shown: Size = 0,
   max_bytes: Size,
   // The marks as they were before each change, for undoing it.
-  history: List<List<Mark>> = [],
+  pub readonly history: List<List<Mark>> = [],
 }
   // The outcome is never left over from earlier marks.
   claim is_sound(@question, @outcome)
   claim @shown == 0 or (@outcome is :finished(findings) and @shown < findings.combinations.size)
+  claim every marks in @history { marks.size == @question.items.size }
+  // Nothing that the clerk does changes the payment or a document.
+  claim every method {
+    @question.is_about(old @question.payment, old @question.documents())
+  }
 
 // How many combinations fit.
 pub type FitCount = exactly(Size) | more_than(Size) | unknown
 
 pub fn Inquiry.new(question: Question, max_bytes: Size) -> Inquiry {
+  claim result.question == question and result.history.is_empty() and result.shown == 0
+
   Inquiry { question, outcome: search.search(question, max_bytes), max_bytes }
 }
 
 pub fn Inquiry.marks(self) -> List<Mark> { @question.items.map(item => item.mark) }
 
+// Says whether these are now the marks, as one change that can be undone. If they were the marks
+// already, then nothing has changed, not even the combination on the screen.
+pub spec fn Inquiry.is_marked_from(self, before: Inquiry, marks: [Mark]) -> Bool {
+  if marks == before.stored_marks() { return self == before }
+  @stored_marks() == marks and @history == before.history + [before.stored_marks()]
+}
+
+// Says whether the last change has been taken back, or nothing has changed if there was none.
+pub spec fn Inquiry.is_undone_from(self, before: Inquiry) -> Bool {
+  if before.history.is_empty() { return self == before }
+  @history + [@stored_marks()] == before.history
+}
+
+pub spec fn Inquiry.stored_marks(self) -> [Mark] { @question.items.map(item => item.mark) }
+
+// The marks that each of the clerk's commands asks for.
+
+pub spec fn Inquiry.toggled(self, at: Int, mark: Mark) -> [Mark] {
+  marks = @stored_marks()
+  had = marks.get(at) else return marks
+  marks.with_item_at(at, if had == mark { :unmarked } else { mark })
+}
+
+pub spec fn Inquiry.later_excluded(self) -> [Mark] {
+  @question.items.map(item => match item.mark {
+    :unmarked if @question.payment.date < item.document.date => Mark.excluded
+    else => item.mark
+  })
+}
+
+pub spec fn Inquiry.cleared(self) -> [Mark] { @question.items.map(_ => Mark.unmarked) }
+
 // Gives the document this mark, or takes the mark off if it has it already.
 pub fn Inquiry.toggle(edit self, at: Size, mark: Mark) {
+  claim @is_marked_from(old self, (old self).toggled(at, mark))
+
   var marks = @marks()
   marks[at] = if marks[at] == mark { :unmarked } else { mark }
   @change_marks(marks)
@@ -35,6 +76,14 @@ pub fn Inquiry.toggle(edit self, at: Size, mark: Mark) {
 // Excludes the documents that are dated after the payment, apart from any that are pinned. Returns
 // false if that changes nothing.
 pub fn Inquiry.exclude_later(edit self) -> Bool {
+  claim @is_marked_from(old self, (old self).later_excluded())
+  claim result == (@stored_marks() != old @stored_marks())
+
+  // No mark that the clerk gave is lost.
+  claim every at, item in old @question.items {
+    item.mark == :unmarked or @stored_marks().get(at) == item.mark
+  }
+
   marks = @question.items.map(item => {
     is_later = item.document.date > @question.payment.date
     if is_later and item.mark == :unmarked { Mark.excluded } else { item.mark }
@@ -46,23 +95,41 @@ pub fn Inquiry.exclude_later(edit self) -> Bool {
 }
 
 pub fn Inquiry.clear_marks(edit self) {
+  claim @is_marked_from(old self, (old self).cleared())
+
   @change_marks(List.filled(@question.items.size, Mark.unmarked))
 }
 
 // Returns false if there's nothing to undo.
 pub fn Inquiry.undo(edit self) -> Bool {
+  claim @is_undone_from(old self)
+  claim result == not (old @history).is_empty()
+
   marks = @history.pop() else return false
   @search_with(marks)
   true
 }
 
+// Undoing a change brings back the marks from before it, and what could be undone then.
+pub proof fn undo_restores(before: Inquiry, changed: Inquiry, undone: Inquiry, marks: [Mark]) {
+  require marks != before.stored_marks()
+  require changed.is_marked_from(before, marks) and undone.is_undone_from(changed)
+  claim undone.stored_marks() == before.stored_marks() and undone.history == before.history
+}
+
 fn Inquiry.change_marks(edit self, marks: [Mark]) {
+  proved require marks.size == @question.items.size
+  claim @is_marked_from(old self, marks)
+
   if marks == @marks() { return }
   @history.push(@marks())
   @search_with(marks)
 }
 
 fn Inquiry.search_with(edit self, marks: [Mark]) {
+  proved require marks.size == @question.items.size
+  claim @stored_marks() == marks and @history == old @history
+
   for at, mark in marks { @question.items[at].mark = mark }
   @outcome = search.search(@question, @max_bytes)
   @shown = 0
@@ -153,6 +220,8 @@ pub fn Inquiry.has_several(self) -> Bool {
 
 // Moves through the offered combinations, going round from the last to the first.
 pub fn Inquiry.page(edit self, step: Int) {
+  claim @question == old @question and @history == old @history and @outcome == old @outcome
+
   if @outcome is :finished(findings) and not findings.combinations.is_empty() {
     @shown = (@shown + step).floor_mod(findings.combinations.size)
   }

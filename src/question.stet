@@ -55,7 +55,17 @@ pub spec fn cents_before(question: Question, uses: [Use], count: Int) -> Int {
     + cents_of(question.items[count - 1].document, uses[count - 1])
 }
 
+// Says whether the question is about just these, whatever its marks are.
+pub spec fn Question.is_about(self, payment: Payment, documents: [Document]) -> Bool {
+  @payment == payment and @documents() == documents
+}
+
+pub spec fn Question.documents(self) -> [Document] { @items.map(item => item.document) }
+
 pub fn Question.new(payment: Payment, documents: [Document]) -> Question {
+  claim result.is_about(payment, documents)
+  claim every item in result.items { item.mark == :unmarked }
+
   Question { payment, items: documents.map(document => Item { document }) }
 }
 
