@@ -5,23 +5,66 @@ import ./question { Mark, Question, earned_discount }
 
 pub type Screen = payments | documents | preview(Text)
 
-pub data App {
-  ledger: Ledger,
+// Only this module changes an App, so that its claims hold whatever the view does.
+pub type App {
+  pub readonly ledger: Ledger,
   max_bytes: Size,
-  supplier: Text? = none,
-  screen: Screen = :payments,
+  pub readonly supplier: Text?,
+  pub readonly screen: Screen = :payments,
   // Positions in the ledger. The cursor stays on its document when the list is regrouped.
-  payment: Size = 0,
-  document: Size = 0,
+  pub readonly payment: Size = 0,
+  pub readonly document: Size = 0,
   // By payment, so that the work on one is still there after a look at another.
-  inquiries: Map<Size, Inquiry> = Map(),
+  pub readonly inquiries: Map<Size, Inquiry> = Map(),
   // Why the last key did nothing, or empty.
-  notice: Text = "",
+  pub notice: Text = "",
   // The explanation to print once the screen has been left.
-  to_print: Text? = none,
+  pub readonly to_print: Text? = none,
+}
+  // Each search is about its own payment and all of the ledger's documents, as they were loaded.
+  claim every at, inquiry in @inquiries {
+    @ledger.payments.get(at) is some(payment)
+      and inquiry.question.is_about(payment, @ledger.documents)
+  }
+  claim every method { @ledger == old @ledger and @supplier == old @supplier }
+  // The work on one payment never touches another's.
+  claim every method {
+    every other: Size {
+      other == old @payment or @inquiries.get(other) == (old @inquiries).get(other)
+    }
+  }
+  // Only these commands change the marks, or the combination that's on the screen.
+  claim every method except [mark, exclude_later, clear_marks, undo, page] {
+    every at, inquiry in old @inquiries { @inquiries.get(at) == inquiry }
+  }
+  claim @screen is :payments or @inquiries.has(@payment)
+
+pub fn App.new(ledger: Ledger, max_bytes: Size, supplier: Text? = none) -> App {
+  claim result.ledger == ledger and result.supplier == supplier and result.inquiries.is_empty()
+
+  App { ledger, max_bytes, supplier }
+}
+
+pub fn App.select_payment(edit self, at: Size) {
+  proved require @screen is :payments
+  claim @payment == at
+
+  @payment = at
+}
+
+pub fn App.select_document(edit self, at: Size) { @document = at }
+
+pub fn App.go_back(edit self) {
+  @screen = match @screen {
+    :preview(_) => :documents
+    :documents | :payments => :payments
+  }
 }
 
 pub fn App.open_payment(edit self) {
+  claim (old @inquiries).has(@payment)
+    or every mark in @inquiry().stored_marks() { mark == :unmarked }
+
   if not @inquiries.has(@payment) {
     question = Question.new(@ledger.payments[@payment], @ledger.documents)
     @inquiries[@payment] = Inquiry.new(question, @max_bytes)
@@ -31,27 +74,64 @@ pub fn App.open_payment(edit self) {
   @screen = :documents
 }
 
-pub fn App.inquiry(self) -> edit Inquiry {
-  @inquiries.get(@payment) else panic("the payment hasn't been opened")
+pub fn App.inquiry(self) -> read Inquiry { opened(@inquiries, @payment) }
+
+fn opened(inquiries: Map<Size, Inquiry>, payment: Size) -> edit Inquiry {
+  inquiries.get(payment) else panic("the payment hasn't been opened")
 }
 
 // Toggles a mark on the document under the cursor.
 pub fn App.mark(edit self, mark: Mark) {
+  proved require @screen is :documents
+
+  // It's refused only if it's about a discount that the payment couldn't take.
+  spec was_in_time = (old @ledger).documents.get(old @document)?.discount is some(terms)
+    and (old @ledger).payments.get(old @payment) is some(paid)
+    and paid.date <= terms.deadline
+  claim if mark is :pinned_discounted | :pinned_in_full and not was_in_time {
+    @inquiry() == old @inquiry() and not @notice.is_empty()
+  } else {
+    @inquiry().is_marked_from(old @inquiry(), (old @inquiry()).toggled(@document, mark))
+  }
+
   discount = earned_discount(@ledger.documents[@document], @ledger.payments[@payment])
   if mark is :pinned_discounted | :pinned_in_full and discount is none {
     @notice = "This payment couldn't take a discount on that document. Pin it with p."
     return
   }
 
-  @inquiry().toggle(@document, mark)
+  opened(edit @inquiries, @payment).toggle(@document, mark)
 }
 
 pub fn App.exclude_later(edit self) {
-  if not @inquiry().exclude_later() { @notice = "No unmarked document is dated after the payment." }
+  proved require @screen is :documents
+  claim @inquiry().is_marked_from(old @inquiry(), (old @inquiry()).later_excluded())
+
+  if not opened(edit @inquiries, @payment).exclude_later() {
+    @notice = "No unmarked document is dated after the payment."
+  }
+}
+
+pub fn App.clear_marks(edit self) {
+  proved require @screen is :documents
+  claim @inquiry().is_marked_from(old @inquiry(), (old @inquiry()).cleared())
+
+  opened(edit @inquiries, @payment).clear_marks()
 }
 
 pub fn App.undo(edit self) {
-  if not @inquiry().undo() { @notice = "There's nothing to undo." }
+  proved require @screen is :documents
+  claim @inquiry().is_undone_from(old @inquiry())
+
+  if not opened(edit @inquiries, @payment).undo() { @notice = "There's nothing to undo." }
+}
+
+pub fn App.page(edit self, step: Int) {
+  proved require @screen is :documents
+  claim @inquiry().question == old @inquiry().question
+    and @inquiry().history == old @inquiry().history
+
+  opened(edit @inquiries, @payment).page(step)
 }
 
 // Moves the cursor to the next document that the combinations disagree about.
@@ -68,4 +148,9 @@ pub fn App.preview(edit self) {
   } else {
     @notice = "There's no combination to print."
   }
+}
+
+// Has the explanation that's on the screen printed.
+pub fn App.confirm(edit self) {
+  if @screen is :preview(text) { @to_print = text }
 }

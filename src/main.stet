@@ -63,7 +63,7 @@ fn main() -> u8 {
     }
   }
 
-  var app = App { ledger: loaded, max_bytes: options.memory << 20, supplier: options.supplier }
+  var app = App.new(loaded, options.memory << 20, options.supplier)
 
   // The screen goes to the terminal even if the explanation is going to a file or a printer.
   ending = terminal.take_over_output(() => run_on_screen(edit app)) catch e {

@@ -30,6 +30,8 @@ pub fn show(edit app: App) {
 }
 
 fn payments_screen(edit app: App) {
+  proved require app.screen is :payments
+
   documents = app.ledger.documents
   invoices = documents.count(document => document.kind == :invoice).with_noun("invoice", "invoices")
   credit_notes = documents
@@ -44,10 +46,11 @@ fn payments_screen(edit app: App) {
     app.ledger.payments.map(each => ["{each.date}", money_text(each.amount), each.reference])
   lines = unicode.format_table(rows, [:left, :right]).lines()
   cursor = app.payment
-  app.payment = ui.list("payments", lines.size, cursor, at => {
+  selected = ui.list("payments", lines.size, cursor, at => {
     ui.label("{if at == cursor { ">" } else { " " }} {lines[at]}", Style { reverse: at == cursor })
   })
 
+  app.select_payment(selected)
   ui.separator()
 
   key_line([("↑↓", "move"), ("Enter", "pick"), ("q", "quit")])
@@ -55,10 +58,12 @@ fn payments_screen(edit app: App) {
 }
 
 fn documents_screen(edit app: App) {
+  proved require app.screen is :documents
+
   ui.label(heading(app.inquiry().question.payment), style: bold)
   summary(app.inquiry())
   ui.separator()
-  app.document = document_list.show(app.inquiry(), app.document)
+  app.select_document(document_list.show(app.inquiry(), app.document))
   ui.separator()
 
   if app.notice.is_empty() {
@@ -71,6 +76,8 @@ fn documents_screen(edit app: App) {
 }
 
 fn document_keys(edit app: App) {
+  proved require app.screen is :documents
+
   key_line([
     ("p", "pin"),
     ("x", "exclude"),
@@ -95,11 +102,11 @@ fn document_keys(edit app: App) {
   if ui.is_pressed(:char('l')) { app.exclude_later() }
   if ui.is_pressed(:char('n')) { app.next_in_doubt() }
   if ui.is_pressed(:char('u')) { app.undo() }
-  if ui.is_pressed(:char('r')) { app.inquiry().clear_marks() }
-  if ui.is_pressed(:left) { app.inquiry().page(-1) }
-  if ui.is_pressed(:right) { app.inquiry().page(1) }
+  if ui.is_pressed(:char('r')) { app.clear_marks() }
+  if ui.is_pressed(:left) { app.page(-1) }
+  if ui.is_pressed(:right) { app.page(1) }
   if ui.is_pressed(:enter) { app.preview() }
-  if ui.is_pressed(:escape) { app.screen = :payments }
+  if ui.is_pressed(:escape) { app.go_back() }
 }
 
 fn preview_screen(edit app: App, text: Str) {
@@ -113,9 +120,9 @@ fn preview_screen(edit app: App, text: Str) {
   ui.separator()
 
   key_line([("Enter", "print and quit"), ("↑↓", "scroll"), ("Esc", "back"), ("q", "quit")])
-  if ui.is_pressed(:escape) { app.screen = :documents }
+  if ui.is_pressed(:escape) { app.go_back() }
   if ui.is_pressed(:enter) {
-    app.to_print = text
+    app.confirm()
     ui.quit()
   }
 }

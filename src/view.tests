@@ -2,13 +2,15 @@
 import ./ledger { Ledger }
 import ./samples { credit_note, invoice, march, payment_on_10th, with_discount }
 
+const plenty = 1 << 20
+
 const down = "\x1b[B"
 const right = "\x1b[C"
 const left = "\x1b[D"
 const escape = "\x1b"
 
 // The first payment is A less its discount and the credit note, with either B or C.
-fn sample_app() -> App {
+fn sample_ledger() -> Ledger {
   documents = [
     invoice("B", 30),
     with_discount(invoice("A", 500), 10, 10),
@@ -17,11 +19,10 @@ fn sample_app() -> App {
     credit_note("CN", 100),
   ]
 
-  App {
-    ledger: Ledger { documents, payments: [payment_on_10th(420), payment_on_10th(1)] },
-    max_bytes: 1 << 20,
-  }
+  Ledger { documents, payments: [payment_on_10th(420), payment_on_10th(1)] }
 }
+
+fn sample_app(max_bytes: Size = plenty) -> App { App.new(sample_ledger(), max_bytes) }
 
 fn render(edit session: ui.Session, edit app: App) -> Text {
   session.render((edit provider) => with ui.View = edit provider { show(edit app) }).text()
@@ -76,7 +77,7 @@ test "it says so if nothing adds up" {
 }
 
 test "after a search that's cut short, nothing is labeled" {
-  var app = App { ..sample_app(), max_bytes: 0 }
+  var app = sample_app(max_bytes: 0)
   screen = type_keys(edit app, ["\r"])
   expect screen.contains("cut short") and screen.contains("Not known (5)")
   expect not screen.contains("In every") and not screen.contains("In no")
@@ -117,7 +118,7 @@ test "a missed discount can't be pinned, and the notice lasts for one key" {
 
 test "d and f say which of two invoices had its discount taken" {
   documents = [with_discount(invoice("A", 50), 1, 10), with_discount(invoice("B", 70), 1, 10)]
-  var app = App { ..sample_app(), ledger: Ledger { documents, payments: [payment_on_10th(119)] } }
+  var app = App.new(Ledger { documents, payments: [payment_on_10th(119)] }, plenty)
   (keys, uses) = each(("nd", "in_full discounted"), ("nf", "discounted in_full"))
   expect type_keys(edit app, ["\r", keys]).contains("Exactly one combination")
   expect app.inquiry().combination() is some([a, b]) and "{a.name} {b.name}" == uses
@@ -130,11 +131,7 @@ test "each payment keeps its own marks" {
 
 test "marks let a search finish that was cut short" {
   documents = List.filled_by(12, at => invoice("I{at}", ledger.Money(10_000 + (1 << at))))
-  var app = App {
-    ledger: Ledger { documents, payments: [payment_on_10th(62_000)] },
-    max_bytes: 800,
-  }
-
+  var app = App.new(Ledger { documents, payments: [payment_on_10th(62_000)] }, 800)
   expect type_keys(edit app, ["\r"]).contains("cut short")
   expect type_keys(edit app, ["xnxnxnx"]).contains("Exactly one combination")
 }
@@ -157,7 +154,7 @@ test "there's no warning for the only combination, and Esc goes back" {
 }
 
 test "nothing can be printed without a combination" {
-  var app = App { ..sample_app(), max_bytes: each(0, 1 << 20) }
+  var app = sample_app(max_bytes: each(0, plenty))
   expect type_keys(edit app, ["\r", "x\r\r"]).contains("There's no combination to print.")
   expect app.to_print is none
 }
@@ -175,8 +172,9 @@ test "after any keys, an explanation adds up" (choices: List<u8>, columns: u8, r
 }
 
 test "an invoice that's dated later still shows its discount" {
-  var app = sample_app()
-  app.ledger.documents[3] = with_discount(app.ledger.documents[3], 3, 20)
+  var changed = sample_ledger()
+  changed.documents[3] = with_discount(changed.documents[3], 3, 20)
+  var app = App.new(changed, plenty)
   expect type_keys(edit app, ["\r"]).contains("C 2026-03-11 30.00 later, 3.00 off")
 }
 
