@@ -1,4 +1,5 @@
 // The state of the interface. This module knows nothing about keys or drawing.
+import ./explanation
 import ./inquiry { Inquiry }
 import ./ledger { Ledger }
 import ./question { Mark, Question, earned_discount }
@@ -27,6 +28,7 @@ pub type App {
       and inquiry.question.is_about(payment, @ledger.documents)
   }
   claim every method { @ledger == old @ledger and @supplier == old @supplier }
+  claim every method except [select_payment] { @payment == old @payment }
   // The work on one payment never touches another's.
   claim every method {
     every other: Size {
@@ -38,9 +40,15 @@ pub type App {
     every at, inquiry in old @inquiries { @inquiries.get(at) == inquiry }
   }
   claim @screen is :payments or @inquiries.has(@payment)
+  // The preview is never left over from another combination, other marks or another payment.
+  claim if @screen is :preview(text) {
+    @inquiries.get(@payment) is some(inquiry) and inquiry.explain(@supplier) == text
+  }
+  claim every method except [confirm] { @to_print == old @to_print }
 
 pub fn App.new(ledger: Ledger, max_bytes: Size, supplier: Text? = none) -> App {
   claim result.ledger == ledger and result.supplier == supplier and result.inquiries.is_empty()
+  claim result.to_print is none
 
   App { ledger, max_bytes, supplier }
 }
@@ -143,6 +151,9 @@ pub fn App.next_in_doubt(edit self) {
 
 // Shows the explanation for the combination that's on the screen.
 pub fn App.preview(edit self) {
+  proved require @screen is :documents
+  claim (@screen is :preview(_)) == (@inquiry().combination() is not none)
+
   if @inquiry().explain(@supplier) is some(text) {
     @screen = :preview(text)
   } else {
@@ -152,5 +163,9 @@ pub fn App.preview(edit self) {
 
 // Has the explanation that's on the screen printed.
 pub fn App.confirm(edit self) {
+  proved require @screen is :preview(_)
+  claim @inquiry().combination() is some(uses)
+    and @to_print == explanation.write(@inquiry().question, uses, @supplier)
+
   if @screen is :preview(text) { @to_print = text }
 }

@@ -170,6 +170,12 @@ pub fn Inquiry.combination(self) -> List<Use>? {
 
 // The note to the supplier, for the combination that's on the screen.
 pub fn Inquiry.explain(self, supplier: Str?) -> Text? {
+  claim if @combination() is some(uses) {
+    result == explanation.write(@question, uses, supplier)
+  } else {
+    result is none
+  }
+
   explanation.write(@question, try @combination(), supplier)
 }
 

@@ -110,6 +110,8 @@ fn document_keys(edit app: App) {
 }
 
 fn preview_screen(edit app: App, text: Str) {
+  proved require app.screen is :preview(stored) and stored == text
+
   ui.label("Explanation for the supplier", style: bold)
   if app.inquiry().has_several() {
     ui.text("Other combinations fit too. Check that this is the one that was paid.", warning)
@@ -120,11 +122,12 @@ fn preview_screen(edit app: App, text: Str) {
   ui.separator()
 
   key_line([("Enter", "print and quit"), ("↑↓", "scroll"), ("Esc", "back"), ("q", "quit")])
-  if ui.is_pressed(:escape) { app.go_back() }
   if ui.is_pressed(:enter) {
     app.confirm()
     ui.quit()
   }
+
+  if ui.is_pressed(:escape) { app.go_back() }
 }
 
 fn heading(payment: Payment) -> Text {
