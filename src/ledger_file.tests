@@ -1,3 +1,6 @@
+import random
+import ./drawn { days }
+
 const header = "type,reference,date,amount,discount,discount_by\n"
 const a_payment = "payment,P,2026-03-10,5,,\n"
 
@@ -85,4 +88,20 @@ test "a file needs its columns, a document and a payment" {
 
 test "no amount or discount causes a panic" (amount: Text, discount: Text) {
   _ = with_rows("invoice,A,2026-03-01,{amount},{discount},2026-03-11") catch _ { return }
+}
+
+test "a drawn file is read as it was meant" (seed: u32, scale: drawn.Scale) {
+  var rng = random.new(seed)
+  meant = drawn.draw(edit rng, scale)
+  read = parse(meant.file)
+  expect read.payments.map(each => "{each.reference} {each.date} {each.amount.units}")
+    == meant.payments.map(each => "{each.reference} {days[each.day]} {each.cents}")
+  expect read.documents.size == meant.papers.size
+  for at, paper in meant.papers {
+    document = read.documents[at]
+    expect document.reference == paper.reference and "{document.date}" == days[paper.day]
+    expect document.signed_amount().units == paper.signed_cents()
+    expect (document.discount?.amount else 0).units == paper.discount()
+    if document.discount is some(terms) { expect "{terms.deadline}" == days[paper.deadline] }
+  }
 }
