@@ -132,10 +132,14 @@ fn expect_same_as_model(samples: [Sample], scale: Int, max_bytes: Size) {
     return
   }
 
-  answers = every_answer(samples, scale, cents)
+  expect_findings(findings, every_answer(samples, scale, cents), samples.size)
+}
+
+fn expect_findings(findings: Findings, answers: [List<Use>], count: Size) {
+  outcome: Outcome = :finished(findings)
   expect findings.combinations == answers.first_items(200)
   expect findings.has_more == (answers.size > 200)
-  for at in 0..samples.size {
+  for at in 0..count {
     expect findings.possible_uses[at] == Use.all.filter(use => answers.any(uses => uses[at] == use))
 
     times = answers.count(uses => uses[at] != :left_out)
@@ -167,4 +171,53 @@ test "the largest amounts that a file may hold don't overflow" {
   documents = [credit_note("C", large), invoice("A", large * 2), invoice("B", 0.01)]
   expect standings(large, documents) == [:in_every, :in_every, :in_none]
   expect standings(0.01, documents) == [:in_none, :in_none, :in_every]
+}
+
+// Every way to use these documents, in the order that they're offered, with its total.
+fn every_total(documents: [Document]) -> List<(List<Use>, Int)> {
+  var totals: List<(List<Use>, Int)> = [([], 0)]
+  for document in documents {
+    full = document.amount.units * if document.kind == :credit_note { -1 } else { 1 }
+    var parts: List<(Use, Int)> = [(:in_full, full), (:left_out, 0)]
+    if document.discount is some(terms) and terms.deadline.day >= 10 {
+      parts.insert(1, (:discounted, full - terms.amount.units))
+    }
+
+    totals =
+      totals.flat_map(((uses, total)) => parts.map(((use, part)) => (uses + [use], total + part)))
+  }
+
+  totals
+}
+
+// Trying everything in each half, and pairing the halves, reaches ledgers of a real size.
+test "it agrees on two or three dozen documents with everyday amounts" {
+  set_time_limit(120s)
+  (count, paid_in_10) = (each(24, 28, 32), each(1, 2, 5))
+  var rng = random.new(count + paid_in_10)
+  documents = List.filled_by(count, at => {
+    amount = Money.units(2000 + rng.below(250_000))
+    match at % 8 {
+      3 => with_discount(invoice("{at}", amount), Money.units(amount.units / 50), 9 + rng.below(3))
+      7 => credit_note("{at}", Money.units(amount.units / 10))
+      else => invoice("{at}", amount)
+    }
+  })
+
+  var cents = documents[0].amount.units
+  for document in documents[1..] {
+    if document.kind == :invoice and rng.below(10) < paid_in_10 { cents += document.amount.units }
+  }
+
+  ends = every_total(documents[count / 2..]).group_by(((_, total)) => total)
+  var answers = List<List<Use>>()
+  for (start, total) in every_total(documents[..count / 2]) {
+    if ends.get(cents - total) is some(fitting) {
+      for (end, _) in fitting { answers.push(start + end) }
+    }
+  }
+
+  findings = findings_for(Question.new(payment_on_10th(Money.units(cents)), documents))
+  expect not answers.is_empty()
+  expect_findings(findings, answers, count)
 }
