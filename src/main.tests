@@ -74,6 +74,30 @@ test "the explanation is printed after the screen is left" {
   expect printed.contains("To: Acme\n\nOur payment BACS 7 of 78.00 on 2026-03-10 covered:\n")
 }
 
+test "all that's printed is the combination that was confirmed" {
+  run_as_written()
+  Fs.files["ledger.csv"] = copy "{ledger_text}\ninvoice,INV-3,2026-03-04,78.00,,".bytes
+
+  // Look at the first explanation, go back, and confirm the second. Keys that are typed ahead of
+  // the program's end don't change that.
+  Stdin.after(1s, "\r\r")
+  Stdin.after(2s, "\x1b")
+  Stdin.after(3s, "\x1b[C\r\r" + each("", "\x1b[27u\x1b[C\r\r"))
+  expect main() == 0
+
+  (_, some(printed)) = Stdout.out.cut_bytes("\x1b[?1049l") else panic("the screen wasn't left")
+  expect printed.utf8() == """
+    Our payment BACS 7 of 78.00 on 2026-03-10 covered:
+
+    Document       Date        Amount  Discount   Paid
+    Invoice INV-3  2026-03-04   78.00            78.00
+    Total                                        78.00
+
+    Please apply the payment to these documents on our account.
+
+    """
+}
+
 test "quitting from the preview prints nothing" {
   run_as_written()
   Stdin.after(1s, "\r\rq")

@@ -10,6 +10,9 @@ import extra/tui
 
 type Money = Decimal(2)
 
+// This leaves room for the whole of an explanation.
+const terminal_rows = 100
+
 // Saves a ledger whose payment is for every other document, and returns the payment's amount.
 fn save_ledger(max_cents: Int) -> Money {
   var rng = random.new(7), paid: Money = 0
@@ -44,14 +47,14 @@ fn play(steps: [(Str, Str)], last: Str) -> Text {
   options = exec.Start {
     input: :terminal,
     output: :terminal,
-    rows: 24,
+    rows: terminal_rows,
     columns: 80,
     input_permit: exec.any_input(),
   }
 
   :started(child) = exec.start("{program} ledger.csv", options) else panic("it didn't start")
   terminal = Exec.stream(child, :input) else panic("it has no terminal")
-  var screen = tui.Pane.new(80, 24, 0)
+  var screen = tui.Pane.new(80, terminal_rows, 0)
   wait_for(terminal, edit screen, "BACS 7")
   for (keys, text) in steps {
     terminal.add(keys.bytes)
@@ -65,6 +68,19 @@ fn play(steps: [(Str, Str)], last: Str) -> Text {
   screen.frame(0).text()
 }
 
+// Adds up the explanation's last column, as the supplier would, and refuses a repeated document.
+fn sum_of_rows(printed: Str) -> Money {
+  var seen = Set<Text>(), total: Money = 0
+  for line in printed.lines() {
+    row = line.strip_prefix("Invoice ") else line.strip_prefix("Credit note ") else continue
+    cells = row.words().list()
+    if not seen.add(cells[0]) { panic("{cells[0]} is printed twice") }
+    total += Money.read(cells[cells.size - 1].replace(",", "")) else panic("no amount in {line}")
+  }
+
+  total
+}
+
 fn main() {
   paid = save_ledger(500_000).text().with_commas()
   printed = play(
@@ -73,6 +89,10 @@ fn main() {
   )
   if not printed.lines().any(line => line.words().list() == ["Total", paid]) {
     panic("it didn't print a total of {paid}, but {printed}")
+  }
+
+  if sum_of_rows(printed).text().with_commas() != paid {
+    panic("its rows don't add up to {paid}: {printed}")
   }
 
   _ = save_ledger(1_000_000_000_000)
