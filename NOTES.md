@@ -22,8 +22,9 @@
   rounds to nothing is no discount. Only an invoice can have one, and it's less than the invoice.
 - The first bad row stops the file from loading, with its line number and exit code 1.
 - Two invoices, or two credit notes, can't share a reference, whatever its case.
-- An amount has a decimal point and two places at most, and may have commas between thousands. It
-  can't be zero. Credit notes, and payments, may be all negative or all positive, but not mixed.
+- An amount has a decimal point and two places at most, and may have commas between thousands,
+  though not after a leading zero, as in 0,500. It can't be zero. Credit notes, and payments, may be
+  all negative or all positive, but not mixed.
 - A file's amounts can total 10,000,000,000,000,000 at most, so that the sums are exact.
 - The file's separator may be a comma, a semicolon, a tab or a bar.
 - Documents and payments are listed oldest first.

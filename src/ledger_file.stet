@@ -135,13 +135,14 @@ fn Rows.take_amount(edit self, type_of_row: RowType, text: Str) -> Money {
   written.abs()
 }
 
-// This is stricter than `Money.read`. 12,50 isn't 1250, 1.500 may mean 1500, and 1E+11 is what a
-// spreadsheet writes once it has dropped some digits.
+// This is stricter than `Money.read`. 12,50 isn't 1250, 0,500 isn't 500, 1.500 may mean 1500, and
+// 1E+11 is what a spreadsheet writes once it has dropped some digits.
 fn parse_money(text: Str) -> Money? {
   if text.bytes.any(byte => byte.is_letter()) { return none }
   if text.cut('.') is (_, some(decimals)) and decimals.size > 2 { return none }
   plain = text.replace(",", "")
   if text != plain and text != plain.with_commas() { return none }
+  if text != plain and text.trim_prefix("-").trim_prefix("+").starts_with("0") { return none }
   Money.read(plain)
 }
 

@@ -41,7 +41,21 @@ test "commas may separate thousands" {
 }
 
 test "an amount that's in doubt is refused" {
-  text = each("", `"12,50"`, `"1.234,50"`, "1.005", "1.500", "1e3", "$5", "(5)", "5-", "--5")
+  text = each(
+    "",
+    `"0,500"`,
+    `"-0,500"`,
+    `"012,500"`,
+    `"12,50"`,
+    `"1.234,50"`,
+    "1.005",
+    "1.500",
+    "1e3",
+    "$5",
+    "(5)",
+    "5-",
+    "--5",
+  )
   expect amount_of(text) fails :bad_row(2, :bad_amount)
 }
 
