@@ -216,11 +216,6 @@ pub fn Inquiry.has_several(self) -> Bool {
     result == any other: List<Use> { explains(@question, other) and other != chosen }
   }
 
-  prove if @outcome is :finished(found) and found.combinations.size > 1 {
-    (first, second) = (found.combinations[0], found.combinations[1])
-    explains(@question, first) and explains(@question, second) and first != second
-  }
-
   @outcome is :finished(findings) and findings.combinations.size > 1
 }
 

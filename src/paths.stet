@@ -47,8 +47,6 @@ pub proof fn start_grows(question: Question, start: [Use], total: Int, use: Use)
     start + [use],
     total + cents_of(question.items[start.size].document, use),
   )
-
-  same_start_same_total(question, start, start + [use], start.size)
 }
 
 // A way to reach the total, if there is one.

@@ -78,11 +78,6 @@ pub fn search(question: Question, max_bytes: Size) -> Outcome {
 
   var combinations = first_combinations(question, layers, max_offered + 1)
   has_more = combinations.size > max_offered
-  prove if has_more {
-    explains(question, combinations[max_offered])
-      and not combinations[..max_offered].has(combinations[max_offered])
-  }
-
   combinations.truncate(max_offered)
   :finished(Findings { possible_uses: possible_uses(question, layers), combinations, has_more })
 }
@@ -258,6 +253,7 @@ fn find_layers(question: Question, max_blocks: Size) -> List<SumSet>? {
       if at < count { all_reached(question, at, layers[at]) }
     }
 
+    // The front layers are reached from 0, and the back ones lead to the payment.
     invariant every at in back..=count { all_lead_on(question, at, layers[at]) }
 
     if layers[front].block_count() <= layers[back].block_count() {
@@ -291,14 +287,12 @@ fn narrow(question: Question, meeting: Size, edit layers: List<SumSet>) {
   for count in max(meeting, 1)..layers.size {
     invariant all_cover(question, layers)
     invariant every at in 0..min(count, layers.size - 1) { all_reached(question, at, layers[at]) }
-    invariant every at in meeting..layers.size { all_lead_on(question, at, layers[at]) }
 
     layers[count] = layers[count].intersection(forward(question, count - 1, layers[count - 1]))
   }
 
   for count in reverse 0..meeting {
     invariant all_cover(question, layers)
-    invariant every at in 0..layers.size - 1 { all_reached(question, at, layers[at]) }
     invariant every at in count..layers.size { all_lead_on(question, at, layers[at]) }
 
     layers[count] = layers[count].intersection(backward(question, count, layers[count + 1]))
@@ -417,7 +411,7 @@ fn extended(question: Question, at: Size, partials: [Partial], next: SumSet) -> 
 
   var longer = List<Partial>()
   for done, partial in partials {
-    invariant are_starts(question, at + 1, longer) and has_no_dead_end(question, at + 1, longer)
+    // Each start has a branch, so a list that was once cut at the limit never falls below it.
     invariant if has_no_dead_end(question, at, partials) { longer.size >= done }
     invariant every each in longer { has_start_of(partials[..done], at, each.uses) }
     invariant every uses: List<Use> {

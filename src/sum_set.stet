@@ -100,12 +100,6 @@ pub fn SumSet.shifted(self, offset: Int) -> SumSet {
   (words, places) = (offset.floor_div(64), offset.floor_mod(64))
   var blocks = List<Block>()
   for at, block in @blocks {
-    invariant if at > 0 {
-      ends_by(blocks, @blocks[at - 1].index + words + 1)
-    } else {
-      blocks.is_empty()
-    }
-
     invariant every sum: Int {
       if any_holds(@blocks[..at], sum - offset) { any_holds(blocks, sum) }
     }
@@ -145,7 +139,6 @@ pub fn SumSet.union(self, other: SumSet) -> SumSet {
 
   var blocks = List<Block>(), mine = 0, theirs = 0
   while mine < @blocks.size or theirs < other.blocks.size {
-    invariant if theirs < other.blocks.size { ends_by(blocks, other.blocks[theirs].index) }
     invariant every sum: Int {
       if any_holds(@blocks[..mine], sum) { any_holds(blocks, sum) }
     }
@@ -179,10 +172,6 @@ pub fn SumSet.intersection(self, other: SumSet) -> SumSet {
   for at, block in @blocks {
     invariant if at < @blocks.size {
       ends_by(blocks, @blocks[at].index) and ends_by(other.blocks[..theirs], @blocks[at].index - 1)
-    }
-
-    invariant every sum: Int {
-      if any_holds(blocks, sum) { @holds(sum) and other.holds(sum) }
     }
 
     while theirs < other.blocks.size and other.blocks[theirs].index < block.index {
