@@ -16,6 +16,10 @@
 5. If the search is cut short, nothing is labeled certain or impossible.
 6. Every combination has what I pinned, and nothing that I excluded.
 7. The explanation that's printed is the combination that I chose.
+8. If I'm told how many combinations fit, or I'm not warned that others do, that's true. What's
+   labeled "in some" is in some and not in all.
+9. Pinning, excluding, undoing and resetting give the marks that I asked for. They leave the other
+   marks, the documents and the payments alone.
 
 ## Other rules that a user would notice
 - A percentage discount is rounded to the nearest cent on each invoice, and a half goes up. One that

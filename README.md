@@ -48,19 +48,55 @@ its 256 MB. The whole program can take two or three times that.
 
 ## What's proved
 
-For the documents and the payment as they were read, and the current pins and exclusions:
+The proofs begin with the documents and payments as they were read. They end with the labels, counts
+and text that are handed over to be drawn or printed.
+
+**The search,** for the current pins and exclusions:
 
 - Every offered combination adds up to the payment to the cent, uses each document once at most,
-  takes a discount only if the payment met its deadline, and respects the pins and exclusions. An
-  explanation is only ever written from such a combination.
-- No combination that fits leaves out a document that's classed "in every combination", or has one
-  that's classed "in no combination". That includes the combinations that aren't offered.
-- If the search is cut short, every document is classed "not known".
+  takes a discount only if the payment met its deadline, and respects the pins and exclusions.
+- A finished search offers every combination that fits, once each. If more than 200 fit, it offers
+  200 different ones.
+- The count is right, whether it's none, exactly one, some other number or more than 200. The preview
+  is told to warn just when another combination fits too.
+- A document that's classed "in every combination" is in all that fit, and at least one fits. One
+  that's "in some" is in one that fits and missing from another. One that's "in no combination" is in
+  none. That includes the combinations that aren't offered.
+- Every document is listed, and one that two fitting combinations disagree about is counted as in doubt.
+- The documents and the count are classed "not known" if the search is cut short, and only then.
+
+**The marks:**
+
+- Pinning or excluding a document changes its mark as asked, and no other. `d` and `f` are refused
+  just when the payment couldn't take a discount on it. Excluding later documents changes only the
+  unmarked ones that are dated after the payment, and resetting clears every mark.
+- Undo brings back the marks from before the last change. A command that changes no mark leaves
+  nothing more to undo, and keeps the combination that's shown.
+- No other command changes a mark, and none changes a document, a payment or another payment's
+  marks. Each payment starts with no marks, and is searched against all of the ledger's documents.
+
+**The explanation:**
+
+- The preview's text is written from the combination that was chosen, and confirming it is the only
+  way that any text is set aside to print.
+- Its table has one row for each document in that combination, with its reference and what was paid
+  on it, and none for any other. It shows no discount that wasn't taken, and its total is the payment.
+
+## What's checked as it runs
+
+The proofs are about calls that return. That no sum overflows, and that no position is outside its
+list, is checked as the program runs. If such a check failed, that key would be undone with an error
+on the screen.
 
 ## What's only tested
 
-- That the combinations which fit are offered, in order and without repeats, and that a document is
-  classed "in every" or "in some" only when it belongs there and a combination exists. The search is
-  compared with one that tries everything, on up to ten documents.
+- That a search finishes when it has enough memory, and the order in which combinations are offered.
+  The search is compared with trying everything, on up to 32 documents of up to 2,520 each.
 - Reading the file, which includes rounding a percentage and refusing a document that's listed twice.
-- The keys, the drawing of the screens, and the text of the explanation.
+- Which command each key gives, where the cursor and the arrows go, and the drawing of the screens.
+- How amounts are written, the rest of the explanation's wording and layout, and that the text which
+  was set aside is what reaches standard output.
+
+src/session.tests follows random ledgers of up to 60 documents, with percentages and deadlines, from
+the file's text through random keys. After each key it compares the list or the preview with a plain
+model, line by line, and at the end it compares the text to print.
