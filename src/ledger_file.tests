@@ -92,6 +92,22 @@ test "a bad row is refused with its line" {
   expect with_rows(earlier + row) fails :bad_row(4, found) and found == problem
 }
 
+test "an invoice that's pasted in again is refused, though its spaces or hyphens differ" {
+  again = each("INV-1\u{a0}A", "INV-1  A", "INV-1 A\u{200b}", "INV\u{2011}1 A")
+  rows = "invoice,INV-1 A,2026-03-01,2.50,,\ninvoice,{again},2026-03-01,2.50,,"
+  expect with_rows(rows) fails :bad_row(3, :repeated_reference)
+}
+
+test "a reference with nothing to see is blank" {
+  expect with_rows("invoice,\u{200b},2026-03-01,5,,") fails :bad_row(2, :no_reference)
+}
+
+test "discounts aren't lost if their headings have no-break spaces" {
+  headings = "type,reference,date,amount,discount\u{a0},discount\u{a0}by\n"
+  read = parse("{headings}invoice,A,2026-03-01,6,1,2026-03-11\n{a_payment}")
+  expect read.documents[0].discount?.amount == 1
+}
+
 test "a file needs its columns, a document and a payment" {
   expect parse("") fails :missing_column("type")
   expect parse("type,reference,date\n") fails :missing_column("amount")
