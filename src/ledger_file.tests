@@ -1,5 +1,6 @@
-import random
-import ./drawn { days }
+import random { Rng }
+import unicode
+import ./drawn { days, one_of }
 
 const header = "type,reference,date,amount,discount,discount_by\n"
 const a_payment = "payment,P,2026-03-10,5,,\n"
@@ -134,4 +135,72 @@ test "a drawn file is read as it was meant" (seed: u32, scale: drawn.Scale) {
     expect (document.discount?.amount else 0).units == paper.discount()
     if document.discount is some(terms) { expect "{terms.deadline}" == days[paper.deadline] }
   }
+}
+
+// Draws a character that has this Unicode property. Direction marks are left out, since a reference
+// that has one is refused whatever else it has.
+fn draw_char(edit rng: Rng, property: Str) -> Char {
+  ranges = unicode.property_ranges(property) else panic("Unicode has no {property}")
+  loop {
+    at = 2 * rng.below(ranges.size / 2)
+    code = ranges[at] + rng.below(ranges[at + 1] - ranges[at] + 1)
+    if Char.of(u32(code)) is some(char) and not char.is_unsafe_to_print() { return char }
+  }
+}
+
+const minus_sign = "\u{2212}"
+
+// Writes ASCII text in one of the other ways that a person would read as the same.
+fn retyped(edit rng: Rng, text: Str) -> Text {
+  var again = ""
+  for char in " {text} ".chars {
+    if rng.below(4) == 0 {
+      again.push_char(draw_char(edit rng, "Default_Ignorable_Code_Point"))
+    }
+
+    match char {
+      ' ' => for _ in 0..=rng.below(2) { again.push_char(draw_char(edit rng, "Space_Separator")) }
+      '-' if rng.below(4) == 0 => again.add(minus_sign)
+      '-' => again.push_char(draw_char(edit rng, "Dash_Punctuation"))
+      else => {
+        full_width = Char.of(u32(Int(char) + 0xfee0)) else panic("ASCII has full-width forms")
+        again.push_char(one_of(edit rng, [char, unicode.upper_char(char), full_width]))
+      }
+    }
+  }
+
+  again
+}
+
+test "two invoices load just if a person can tell their references apart" (seed: u32) {
+  var rng = random.new(seed)
+  references: List<Str> = ["a", "a1", "a 1", "a-1", "a - 1", "a/1", "a01", "a11", "a1 1", "a 11"]
+  first = one_of(edit rng, references)
+  second = if rng.below(2) == 0 { first } else { one_of(edit rng, references) }
+  rows = "invoice,{retyped(edit rng, first)},2026-03-01,5,,\n"
+    + "invoice,{retyped(edit rng, second)},2026-03-02,6,,"
+  if first == second {
+    expect with_rows(rows) fails :bad_row(3, :repeated_reference)
+  } else {
+    expect with_rows(rows).documents.size == 2
+  }
+}
+
+test "headings and types mean what a person would read them as" (seed: u32) {
+  var rng = random.new(seed)
+  headings: List<Str> = ["type", "reference", "date", "amount", "discount", "discount by"]
+  rows: List<(Str, Str)> = [
+    ("invoice", "A,2026-03-01,6,1,2026-03-11"),
+    ("credit note", "B,2026-03-01,2,,"),
+    ("payment", "P,2026-03-10,3,,"),
+  ]
+
+  var plain: Text = header
+  var again = headings.map(name => retyped(edit rng, name)).join(",") + "\n"
+  for (kind, rest) in rows {
+    plain.add("{kind},{rest}\n")
+    again.add("{retyped(edit rng, kind)},{rest}\n")
+  }
+
+  expect parse(again) == parse(plain)
 }
