@@ -25,7 +25,9 @@
 - A percentage discount is rounded to the nearest cent on each invoice, and a half goes up. One that
   rounds to nothing is no discount. Only an invoice can have one, and it's less than the invoice.
 - The first bad row stops the file from loading, with its line number and exit code 1.
-- Two invoices, or two credit notes, can't share a reference, whatever its case.
+- Two invoices, or two credit notes, can't share a reference. Case, invisible characters, full-width
+  letters, the kind of hyphen and the kind or length of a space make no difference to that, or to a
+  heading or a type.
 - An amount has a decimal point and two places at most, and may have commas between thousands,
   though not after a leading zero, as in 0,500. It can't be zero. Credit notes, and payments, may be
   all negative or all positive, but not mixed.

@@ -13,6 +13,8 @@ const max_total: Money = 10_000_000_000_000_000
 
 const required_columns: List<Text> = ["type", "reference", "date", "amount"]
 
+const minus_sign: Char = '\u{2212}'
+
 pub table Problem    | message: Str {
   bad_type           | "the type has to be invoice, credit note or payment"
   no_reference       | "the reference is blank"
@@ -77,7 +79,7 @@ pub fn parse(text: Str) -> Ledger {
 
 fn read_rows(text: Str) -> Rows {
   var reader = csv.named_reader(text, csv.guess_separator(text)), rows = Rows {}
-  reader.rename_columns(name => name.trim().lower_ascii().replace(" ", "_"))
+  reader.rename_columns(name => as_read(name).replace(" ", "_"))
   for name in required_columns {
     if not reader.names.has(name) { fail Error.missing_column(name) }
   }
@@ -94,10 +96,23 @@ fn read_rows(text: Str) -> Rows {
 // The discount columns are optional, and read as blank if the file has none.
 fn cell(row: csv.Reader, column: Str) -> Text { unicode.trim(row.get(column) else "") }
 
+// The text as a person would read it, for comparing. Pasting from a PDF or a web page brings in
+// invisible characters, and other kinds of space and hyphen.
+fn as_read(text: Str) -> Text {
+  var visible = ""
+  for char in unicode.nfkc(text).chars {
+    if unicode.is_default_ignorable(char) { continue }
+    is_dash = unicode.category(char) == :dash_punctuation or char == minus_sign
+    visible.push_char(if is_dash { '-' } else { char })
+  }
+
+  unicode.name_key(unicode.words(visible).join(" "))
+}
+
 fn Rows.add(edit self, row: csv.Reader) {
-  type_of_row = row_type(cell(row, "type").lower_ascii()) else fail Problem.bad_type
+  type_of_row = row_type(as_read(cell(row, "type"))) else fail Problem.bad_type
   reference = cell(row, "reference")
-  if reference.is_empty() { fail Problem.no_reference }
+  if as_read(reference).is_empty() { fail Problem.no_reference }
   if printf.replace_control_chars(reference) != reference { fail Problem.bad_reference }
 
   date = Date.parse(cell(row, "date")) else fail Problem.bad_date
@@ -108,10 +123,7 @@ fn Rows.add(edit self, row: csv.Reader) {
   match type_of_row {
     :payment => @ledger.payments.push(Payment { reference, date, amount })
     :document(kind) => {
-      if not @references.add((kind, unicode.name_key(reference))) {
-        fail Problem.repeated_reference
-      }
-
+      if not @references.add((kind, as_read(reference))) { fail Problem.repeated_reference }
       @ledger.documents.push(Document { kind, reference, date, amount, discount })
     }
   }

@@ -148,8 +148,6 @@ fn draw_char(edit rng: Rng, property: Str) -> Char {
   }
 }
 
-const minus_sign = "\u{2212}"
-
 // Writes ASCII text in one of the other ways that a person would read as the same.
 fn retyped(edit rng: Rng, text: Str) -> Text {
   var again = ""
@@ -160,7 +158,7 @@ fn retyped(edit rng: Rng, text: Str) -> Text {
 
     match char {
       ' ' => for _ in 0..=rng.below(2) { again.push_char(draw_char(edit rng, "Space_Separator")) }
-      '-' if rng.below(4) == 0 => again.add(minus_sign)
+      '-' if rng.below(4) == 0 => again.push_char('\u{2212}')  // the minus sign
       '-' => again.push_char(draw_char(edit rng, "Dash_Punctuation"))
       else => {
         full_width = Char.of(u32(Int(char) + 0xfee0)) else panic("ASCII has full-width forms")
