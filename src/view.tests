@@ -182,3 +182,14 @@ test "the document under the cursor is spelled out below the list" {
   expect screen_after(["\r"]).contains("Invoice A, with 10.00 off if paid by 2026-03-10\n")
   expect screen_after(["\r", down]).contains("Credit note CN\n")
 }
+
+test "references that differ only at the end can be told apart on 80 columns" {
+  documents = [
+    with_discount(invoice("INV-2026-001000", 12_000), 240, 5),
+    with_discount(invoice("INV-2026-001001", 12_000), 240, 5),
+  ]
+
+  var app = App.new(Ledger { documents, payments: [payment_on_10th(12_000)] }, plenty)
+  screen = type_keys(edit app, ["\r"])
+  expect screen.contains("> some INV-2026-001000") and screen.contains("some INV-2026-001001")
+}
