@@ -1,5 +1,7 @@
 // A Session runs the view with no terminal.
-import ./ledger { Ledger }
+import random { Rng }
+import ./drawn { one_of }
+import ./ledger { Ledger, Money }
 import ./samples { credit_note, invoice, march, payment_on_10th, with_discount }
 
 const plenty = 1 << 20
@@ -192,4 +194,46 @@ test "references that differ only at the end can be told apart on 80 columns" {
   var app = App.new(Ledger { documents, payments: [payment_on_10th(12_000)] }, plenty)
   screen = type_keys(edit app, ["\r"])
   expect screen.contains("> some INV-2026-001000") and screen.contains("some INV-2026-001001")
+}
+
+fn draw_reference(edit rng: Rng) -> Text {
+  size = rng.below(one_of(edit rng, [12, 30, 120]))
+  pieces: List<Str> = ["0", "1", "A", "-", "/", " 2", "é", "請"]
+  "R" + List.filled_by(size, _ => one_of(edit rng, pieces)).join("")
+}
+
+// The amounts are below ten million, and the payment is for the first invoice.
+fn draw_ledger(edit rng: Rng) -> Ledger {
+  documents = List.filled_by(1 + rng.below(6), at => {
+    cents = 2 + rng.below(one_of(edit rng, [1000, 1_000_000, 999_999_998]))
+    (reference, amount) = (draw_reference(edit rng), Money.units(cents))
+    document = match rng.below(3) {
+      0 if at > 0 => credit_note(reference, amount)
+      1 => invoice(reference, amount)
+      else => {
+        off = Money.units(1 + rng.below(cents - 1))
+        with_discount(invoice(reference, amount), off, 9 + rng.below(2))
+      }
+    }
+
+    Document { ..document, date: march(10 + rng.below(2)) }
+  })
+
+  payment = Payment { ..payment_on_10th(documents[0].amount), reference: draw_reference(edit rng) }
+  Ledger { documents, payments: [payment] }
+}
+
+// What a tall terminal shows after these keys, apart from spaces, line breaks and rules.
+fn characters_shown(loaded: Ledger, keys: Str, columns: Size) -> Text {
+  var app = App.new(loaded, plenty), session = ui.Session.new((columns, 70), theme)
+  session.send_keys(keys)
+  render(edit session, edit app).replace("─", "").words().list().join("")
+}
+
+test "80 columns or more show all that the widest terminal does" (seed: u32) {
+  var rng = random.new(seed)
+  (loaded, columns) = (draw_ledger(edit rng), 80 + rng.below(one_of(edit rng, [1, 60])))
+  keys = each("", "\r", "\r\r")
+  whole = characters_shown(loaded, keys, 400)
+  expect characters_shown(loaded, keys, columns) == whole and not whole.contains("…")
 }
