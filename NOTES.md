@@ -34,6 +34,8 @@
 - A file's amounts can total 10,000,000,000,000,000 at most, so that the sums are exact.
 - The file's separator may be a comma, a semicolon, a tab or a bar.
 - Documents and payments are listed oldest first.
+- A reference is never cut short on the screen. If it's too long for its column, the row's figures
+  move down a line. On 80 columns, the figures fit if the amounts are below ten million.
 - At most 200 combinations are offered, and those that settle older documents come first.
 - If no combination fits, every document is "in no combination", even one that's pinned.
 - Any offered combination can be printed. If others fit too, the preview warns of that.

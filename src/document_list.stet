@@ -1,4 +1,5 @@
 // The list of documents, under a heading for each standing.
+import unicode
 import extra/term_ui as ui
 import extra/tui { Style }
 import ./inquiry { Inquiry }
@@ -96,6 +97,10 @@ fn note(document: Document, payment: Payment) -> Text {
   if is_later { "later, {off}" } else { off }
 }
 
+const cursor_width = 1
+const status_width = 8
+const date_width = 10
+
 // The columns that have figures are as wide as they need to be, and the reference takes the rest.
 data Widths { amount: Size, note: Size, share: Size }
 
@@ -110,18 +115,44 @@ fn Widths.of(rows: [Cells]) -> Widths {
   Widths { ..widths, share: max(widths.share, widths.amount) }
 }
 
+// What the reference has left, after the other columns, the gaps between them and the padding.
+fn Widths.reference(self, columns: Size) -> Int {
+  fixed = [cursor_width, status_width, date_width, @amount + 1, @note + 1, @share + 1]
+  columns - fixed.sum() - fixed.size - 2
+}
+
+// A reference that's too long for its column isn't cut, since references often differ only at the
+// end. The figures move down a line instead.
 fn draw_row(cells: Cells, widths: Widths, style: Style) {
-  ui.row(gap: 1, padding: (1, 0), style: style, () => {
-    ui.label(cells.cursor, style, width: :fixed(1))
-    ui.label(
-      cells.status,
-      Style { ..style, bold: cells.is_marked, dim: not cells.is_marked },
-      width: :fixed(8),
-    )
-    ui.label(cells.reference, style, width: :fill)
-    ui.label(cells.date, style, width: :fixed(10))
-    ui.label(cells.amount, style, :right, :fixed(widths.amount + 1))
-    ui.label(cells.note, style, :right, :fixed(widths.note + 1))
-    ui.label(cells.share, style, :right, :fixed(widths.share + 1))
+  ui.with_size(height: :fit, (columns, _) => {
+    is_one_line = unicode.display_width(cells.reference) <= widths.reference(columns)
+    ui.row(gap: 1, padding: (1, 0), style: style, () => {
+      draw_name(cells, style)
+      if is_one_line { draw_figures(cells, widths, style) }
+    })
+
+    if not is_one_line {
+      ui.row(gap: 1, padding: (1, 0), style: style, () => {
+        ui.spacer()
+        draw_figures(cells, widths, style)
+      })
+    }
   })
+}
+
+fn draw_name(cells: Cells, style: Style) {
+  ui.label(cells.cursor, style, width: :fixed(cursor_width))
+  ui.label(
+    cells.status,
+    Style { ..style, bold: cells.is_marked, dim: not cells.is_marked },
+    width: :fixed(status_width),
+  )
+  ui.text(cells.reference, style, width: :fill)
+}
+
+fn draw_figures(cells: Cells, widths: Widths, style: Style) {
+  ui.label(cells.date, style, width: :fixed(date_width))
+  ui.label(cells.amount, style, :right, :fixed(widths.amount + 1))
+  ui.label(cells.note, style, :right, :fixed(widths.note + 1))
+  ui.label(cells.share, style, :right, :fixed(widths.share + 1))
 }

@@ -47,7 +47,7 @@ fn payments_screen(edit app: App) {
   lines = unicode.format_table(rows, [:left, :right]).lines()
   cursor = app.payment
   selected = ui.list("payments", lines.size, cursor, at => {
-    ui.label("{if at == cursor { ">" } else { " " }} {lines[at]}", Style { reverse: at == cursor })
+    ui.text("{if at == cursor { ">" } else { " " }} {lines[at]}", Style { reverse: at == cursor })
   })
 
   app.select_payment(selected)
@@ -60,7 +60,7 @@ fn payments_screen(edit app: App) {
 fn documents_screen(edit app: App) {
   proved require app.screen is :documents
 
-  ui.label(heading(app.inquiry().question.payment), style: bold)
+  ui.text(heading(app.inquiry().question.payment), style: bold)
   summary(app.inquiry())
   ui.separator()
   app.select_document(document_list.show(app.inquiry(), app.document))
@@ -134,7 +134,7 @@ fn heading(payment: Payment) -> Text {
   "Payment of {money_text(payment.amount)} on {payment.date}, {payment.reference}"
 }
 
-// The list has no room for a deadline, and may cut a long reference short.
+// The list has no room for a deadline.
 fn details(document: Document) -> Text {
   name = "{document.kind.title} {document.reference}"
   terms = document.discount else return name

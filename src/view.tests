@@ -237,3 +237,20 @@ test "80 columns or more show all that the widest terminal does" (seed: u32) {
   whole = characters_shown(loaded, keys, 400)
   expect characters_shown(loaded, keys, columns) == whole and not whole.contains("…")
 }
+
+test "the whole row under the cursor stays in view, however tall the rows are" (choices: List<u8>) {
+  documents =
+    List.filled_by(30, at => { invoice("I{at}{"-0".repeat(at % 4 * 15)}", Money(100 + at)) })
+
+  var app = App.new(Ledger { documents, payments: [payment_on_10th(215)] }, plenty)
+  var session = ui.Session.new((80, 24), theme)
+  keys = ["p", "x", "n", "u", down, down, "\x1b[A", "\x1b[H", "\x1b[F", "\x1b[5~", "\x1b[6~"]
+  session.send_keys("\r")
+  for choice in choices.first_items(20) {
+    session.send_keys(keys[choice % keys.size])
+    (_, some(from_cursor)) = render(edit session, edit app).cut('>') else panic("there's no cursor")
+    selected = documents[app.document]
+    shown = from_cursor.replace("┃", "").words().list()[1..].join("")
+    expect shown.starts_with("{selected.reference}{selected.date}{selected.amount}")
+  }
+}
