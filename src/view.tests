@@ -180,6 +180,13 @@ test "an invoice that's dated later still shows its discount" {
   expect type_keys(edit app, ["\r"]).contains("C 2026-03-11 30.00 later, 3.00 off")
 }
 
+test "an invoice that's dated later is flagged even if its discount was missed" {
+  var changed = sample_ledger()
+  changed.documents[3] = with_discount(changed.documents[3], 3, 9)
+  var app = App.new(changed, plenty)
+  expect type_keys(edit app, ["\r"]).contains("C 2026-03-11 30.00 later, 3.00 off, missed")
+}
+
 test "the document under the cursor is spelled out below the list" {
   expect screen_after(["\r"]).contains("Invoice A, with 10.00 off if paid by 2026-03-10\n")
   expect screen_after(["\r", down]).contains("Credit note CN\n")
