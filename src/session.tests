@@ -252,21 +252,20 @@ fn Model.list_row(self, at: Size) -> Text {
   (paper, work, day) = (@ledger.papers[at], @work[@payment], @remittance().day)
   cursor = if at == @selected() { ">" } else { "" }
   label = if work.tags[at] == :untagged { @solved().group(at).label } else { work.tags[at].label }
-  off = "{cents_text(paper.discount())} off"
-  note = if paper.discount() == 0 {
-    if paper.day > day { "dated later" } else { "" }
-  } else if not paper.is_earned_on(day) {
-    "{off}, missed"
-  } else if paper.day > day {
-    "later, {off}"
-  } else {
-    off
+
+  // Each of these is noted whatever the others are.
+  var notes = List<Text>()
+  if paper.day > day {
+    notes.push(if paper.discount() > 0 { "later" } else { "dated later" })
   }
+
+  if paper.discount() > 0 { notes.push("{cents_text(paper.discount())} off") }
+  if paper.discount() > 0 and not paper.is_earned_on(day) { notes.push("missed") }
 
   way = if @solved().first.is_empty() { Way.unpaid } else { @solved().first[work.page][at] }
   part = if way == :unpaid { "" } else { cents_text(paid(paper, way)) }
   amount = cents_text(paper.signed_cents())
-  "{cursor} {label} {paper.reference} {days[paper.day]} {amount} {note} {part}"
+  "{cursor} {label} {paper.reference} {days[paper.day]} {amount} {notes.join(", ")} {part}"
 }
 
 fn name(paper: Paper) -> Text {
