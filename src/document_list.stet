@@ -92,9 +92,9 @@ pub fn show(inquiry: Inquiry, cursor: Size) -> Size {
 fn note(document: Document, payment: Payment) -> Text {
   is_later = document.date > payment.date
   terms = document.discount else return if is_later { "dated later" } else { "" }
-  off = "{money_text(terms.amount)} off"
-  if earned_discount(document, payment) is none { return "{off}, missed" }
-  if is_later { "later, {off}" } else { off }
+  later = if is_later { "later, " } else { "" }
+  missed = if earned_discount(document, payment) is none { ", missed" } else { "" }
+  "{later}{money_text(terms.amount)} off{missed}"
 }
 
 const cursor_width = 1
