@@ -36,6 +36,12 @@ test "columns are found by name, and others are ignored" {
   expect read.documents[0].amount == 1.5 and read.payments[0].amount == 2
 }
 
+test "two columns that are ignored may have the same name" {
+  others = each("Note,Note", "Note,note", " , ")
+  read = parse("type,reference,date,amount,{others}\ninvoice,A,2026-03-01,5,x,y\n{a_payment}")
+  expect read.documents[0].amount == 5
+}
+
 test "commas may separate thousands" {
   expect amount_of(`"1,234,567.5"`) == 1_234_567.5
   expect amount_of(`"1,234"`) == 1234
