@@ -129,7 +129,15 @@ fn file_text(edit rng: Rng, papers: [Paper], payments: [Remittance]) -> Text {
     rows.push(["payment", payment.reference, days[payment.day], amount, "", ""])
   }
 
-  var columns: List<Size> = [0, 1, 2, 3, 4, 5]
+  // An export has other columns too, which make no difference.
+  other_headings: List<Text> = ["Note", "note", "", " ", "Amount due"]
+  other_cells: List<Text> = ["", "7.50", "payment", `"a;b,c|d"`]
+  for _ in 0..rng.below(4) {
+    rows[0].push(one_of(edit rng, other_headings))
+    for edit row in rows[1..] { row.push(one_of(edit rng, other_cells)) }
+  }
+
+  var columns = List.filled_by(rows[0].size, at => Size(at))
   rng.shuffle(edit columns)
   separator = one_of(edit rng, [",", ";", "\t", "|"])
   lines = rows.map(row => columns.map(column => row[column]).join(separator))
