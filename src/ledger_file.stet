@@ -12,6 +12,7 @@ type Percent = Decimal(4)
 const max_total: Money = 10_000_000_000_000_000
 
 const required_columns: List<Text> = ["type", "reference", "date", "amount"]
+const discount_columns: List<Text> = ["discount", "discount_by"]
 
 const minus_sign: Char = '\u{2212}'
 
@@ -35,6 +36,7 @@ pub table Problem    | message: Str {
 pub type Error =
   | not_csv(csv.ParseError)
   | missing_column(Text)
+  | repeated_column(Text)
   | bad_row(line: Int, problem: Problem)
   | no_documents
   | no_payments
@@ -43,6 +45,7 @@ pub fn Error.message(self) -> Text {
   match self {
     :not_csv(reason) => "{reason}"
     :missing_column(name) => "the first line has to name a column \"{name}\""
+    :repeated_column(name) => "the first line names two columns \"{name}\""
     :bad_row(line, problem) => "line {line}: {problem.message}"
     :no_documents => "there are no invoices or credit notes"
     :no_payments => "there are no payments"
@@ -77,24 +80,41 @@ pub fn parse(text: Str) -> Ledger {
   rows.ledger
 }
 
+// `csv.named_reader` would refuse a file in which two of the ignored columns have the same name.
 fn read_rows(text: Str) -> Rows {
-  var reader = csv.named_reader(text, csv.guess_separator(text)), rows = Rows {}
-  reader.rename_columns(name => as_read(name).replace(" ", "_"))
-  for name in required_columns {
-    if not reader.names.has(name) { fail Error.missing_column(name) }
-  }
-
+  var reader = csv.reader(text, csv.guess_separator(text)), rows = Rows {}
+  names = column_names(if reader.next() { reader.row } else { [] })
   while reader.next() {
+    if reader.row.size != names.size {
+      fail csv.ParseError { line: reader.line, kind: :wrong_cell_count }
+    }
+
     // A spreadsheet saves an empty row as a line of commas.
     if reader.row.all(each => each.is_blank()) { continue }
-    rows.add(reader) catch problem { fail Error.bad_row(reader.line, problem) }
+
+    var row = Map<Text, Text>()
+    for at, name in names { row[name] = reader.row[at] }
+    rows.add(row) catch problem { fail Error.bad_row(reader.line, problem) }
   }
 
   rows
 }
 
+fn column_names(headings: [Text]) -> List<Text> {
+  names = headings.map(heading => as_read(heading).replace(" ", "_"))
+  for name in required_columns {
+    if not names.has(name) { fail Error.missing_column(name) }
+  }
+
+  for name in required_columns + discount_columns {
+    if names.count(each => each == name) > 1 { fail Error.repeated_column(name) }
+  }
+
+  names
+}
+
 // The discount columns are optional, and read as blank if the file has none.
-fn cell(row: csv.Reader, column: Str) -> Text { unicode.trim(row.get(column) else "") }
+fn cell(row: Map<Text, Text>, column: Str) -> Text { unicode.trim(row.get(column) else "") }
 
 // The text as a person would read it, for comparing. Pasting from a PDF or a web page brings in
 // invisible characters, and other kinds of space and hyphen.
@@ -109,7 +129,7 @@ fn as_read(text: Str) -> Text {
   unicode.name_key(unicode.words(visible).join(" "))
 }
 
-fn Rows.add(edit self, row: csv.Reader) {
+fn Rows.add(edit self, row: Map<Text, Text>) {
   type_of_row = row_type(as_read(cell(row, "type"))) else fail Problem.bad_type
   reference = cell(row, "reference")
   if as_read(reference).is_empty() { fail Problem.no_reference }

@@ -42,6 +42,16 @@ test "two columns that are ignored may have the same name" {
   expect read.documents[0].amount == 5
 }
 
+test "a column that's read can't be there twice" {
+  name = each("type", "reference", "date", "amount", "discount", "discount_by")
+  expect parse("{name.upper_ascii()},{header}") fails :repeated_column(found) and found == name
+}
+
+test "a row needs one cell for each column" {
+  row = each("invoice,A,2026-03-01,5,", "invoice,A,2026-03-01,5,,,")
+  expect with_rows("\n{row}") fails :not_csv(csv.ParseError { line: 3, kind: :wrong_cell_count })
+}
+
 test "commas may separate thousands" {
   expect amount_of(`"1,234,567.5"`) == 1_234_567.5
   expect amount_of(`"1,234"`) == 1234
