@@ -99,7 +99,7 @@ pub fn App.mark(edit self, mark: Mark) {
   claim if mark is :pinned_discounted | :pinned_in_full and not was_in_time {
     @inquiry() == old @inquiry() and not @notice.is_empty()
   } else {
-    @inquiry().is_marked_from(old @inquiry(), (old @inquiry()).toggled(@document, mark))
+    @inquiry().is_marked_from(old @inquiry(), (old @inquiry()).toggled(old @document, mark))
   }
 
   discount = earned_discount(@ledger.documents[@document], @ledger.payments[@payment])

@@ -4,9 +4,12 @@ import unicode
 import ./ledger { Document, Money, Payment, money_text }
 import ./question { Question, Use, explains, share }
 
+const alignments: List<unicode.Align> = [:left, :left, :right, :right, :right]
+
 pub fn write(question: Question, uses: [Use], supplier: Str?) -> Text {
   proved require explains(question, uses)
-  claim result.contains(opening(question.payment)) and result.contains(table_text(question, uses))
+  claim result.contains(opening(question.payment))
+  claim result.contains(unicode.format_table(table_rows(question, uses), alignments))
 
   var notes = ""
   for at, use in uses {
@@ -16,7 +19,7 @@ pub fn write(question: Question, uses: [Use], supplier: Str?) -> Text {
   var text = ""
   if supplier is some(name) { text.add("To: {printf.replace_control_chars(name)}\n\n") }
   text.add("{opening(question.payment)}\n\n")
-  text.add(table_text(question, uses))
+  text.add(unicode.format_table(table_rows(question, uses), alignments))
   if not notes.is_empty() {
     text.add("\nEarly payment discounts were taken within their terms:\n{notes}")
   }
@@ -27,10 +30,6 @@ pub fn write(question: Question, uses: [Use], supplier: Str?) -> Text {
 
 fn opening(payment: Payment) -> Text {
   "Our payment {payment.reference} of {money_text(payment.amount)} on {payment.date} covered:"
-}
-
-fn table_text(question: Question, uses: [Use]) -> Text {
-  unicode.format_table(table_rows(question, uses), [:left, :left, :right, :right, :right])
 }
 
 fn table_rows(question: Question, uses: [Use]) -> List<List<Text>> {
@@ -63,6 +62,12 @@ fn row(document: Document, use: Use) -> List<Text> {
   claim result.size == 5 and result[0].ends_with(document.reference)
   claim result[4] == money_text(share(document, use))
   claim use == :discounted or result[3].is_empty()
+
+  // The supplier can check the other figures against the document.
+  claim result[2] == money_text(share(document, :in_full))
+  claim if use == :discounted and document.discount is some(terms) {
+    result[3] == money_text(-terms.amount)
+  }
 
   (full, paid) = (document.signed_amount(), share(document, use))
   [
