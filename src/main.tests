@@ -1,4 +1,5 @@
 // These tests run the real main on a fake terminal. Time is simulated, so waiting takes no time.
+import random
 import sockets { FakeSignals }
 import system { FakeDisk, FakeEnv, FakeLog, FakeStdin, FakeStdout }
 import unix { FakeTerminal }
@@ -102,4 +103,20 @@ test "quitting from the preview prints nothing" {
   run_as_written()
   Stdin.after(1s, "\r\rq")
   expect main() == 0 and not Stdout.out.contains("on our account.\n")
+}
+
+test "--memory decides whether a large search is cut short" {
+  run_as_written()
+  var rng = random.new(1), text = "type,reference,date,amount\npayment,P,2026-03-10,8000000000.01\n"
+  for number in 0..32 {
+    text.add("invoice,I{number},2026-03-01,{1 + rng.below(1_000_000_000)}\n")
+  }
+
+  Fs.files["ledger.csv"] = text.into_bytes()
+
+  (megabytes, summary) = each(("1", "The search was cut short"), ("16", "No combination of these"))
+  Env.arguments.extend(["--memory", megabytes])
+  Stdin.after(1s, "\r")
+  Stdin.after(2s, "q")
+  expect main() == 0 and Stdout.out.contains(summary)
 }
