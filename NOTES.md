@@ -7,6 +7,15 @@
   happen. So such documents are searched like the rest. They are flagged, and one key excludes them.
 - **Can an invoice be part paid?** Taken as no: a document is settled whole or not at all.
 - **Which day counts for a deadline?** The payment's date in the file. The deadline day is in time.
+- **May a discount be rounded another way?** Taken as no. Two invoices of 100.25 at 2% come to
+  196.48 here, but to 196.49 if the payer took 2% off their total, and then both are "in no
+  combination". Allowing either cent would find that, and offer more combinations.
+- **Should explaining one payment use up its documents?** Taken as no, so one invoice can be "in every
+  combination" for two payments, with no warning.
+- **Should a file that may be misread be refused?** These load today. Discounts under two other
+  headings, such as "Discount %" and "Discount date", are ignored, and so is a currency column. A
+  discount of 2 or 0.02 is an amount and not 2%, and 1e1% is 10%. 1,250 is never 1.25, even between
+  semicolons. INV-1, INV 1 and INV-01 are three documents.
 
 ## Rules that must always hold
 1. Every combination that I'm offered adds up to the payment, to the cent.
@@ -36,7 +45,8 @@
 - Documents and payments are listed oldest first.
 - A reference is never cut short on the screen. If it's too long for its column, the row's figures
   move down a line. On 80 columns, the figures fit if the amounts are below ten million.
-- At most 200 combinations are offered, and those that settle older documents come first.
+- At most 200 combinations are offered. The oldest document on which two differ puts them in order:
+  paid in full comes first, then discounted, and then left out.
 - If no combination fits, every document is "in no combination", even one that's pinned.
 - Any offered combination can be printed. If others fit too, the preview warns of that.
 - Each payment is explained by itself and keeps its own marks until the program ends. Nothing is

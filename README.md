@@ -48,8 +48,9 @@ its 256 MB. The whole program can take two or three times that.
 
 ## What's proved
 
-The proofs begin with the documents and payments as they were read. They end with the labels, counts
-and text that are handed over to be drawn or printed.
+The proofs begin with the documents and payments as they were read, and take each row to be a
+different document. They end with the labels, counts and text that are handed over to be drawn or
+printed.
 
 **The search,** for the current pins and exclusions:
 
@@ -79,8 +80,9 @@ and text that are handed over to be drawn or printed.
 
 - The preview's text is written from the combination that was chosen, and confirming it is the only
   way that any text is set aside to print.
-- Its table has one row for each document in that combination, with its reference and what was paid
-  on it, and none for any other. It shows no discount that wasn't taken, and its total is the payment.
+- Its table has one row for each document in that combination, and none for any other. A row has the
+  document's reference, its amount, what was paid on it, and its discount just if that was taken. The
+  total is the payment.
 
 ## What's checked as it runs
 
@@ -94,8 +96,8 @@ on the screen.
   The search is compared with trying everything, on up to 32 documents of up to 2,520 each.
 - Reading the file, which includes rounding a percentage and refusing a document that's listed twice.
 - Which command each key gives, where the cursor and the arrows go, and the drawing of the screens.
-- How amounts are written, the rest of the explanation's wording and layout, and that the text which
-  was set aside is what reaches standard output.
+- How amounts are written, the explanation's layout, dates and notes on discount terms, the rest of
+  its wording, and that the text which was set aside is what reaches standard output.
 
 src/session.tests follows random ledgers of up to 60 documents, with percentages and deadlines, from
 the file's text through random keys. After each key it compares the list or the preview with a plain
