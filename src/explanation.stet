@@ -33,6 +33,8 @@ fn opening(payment: Payment) -> Text {
 }
 
 fn table_rows(question: Question, uses: [Use]) -> List<List<Text>> {
+  proved require uses.size == question.items.size
+
   // Between the titles and the total are the combination's documents, once each, and no others.
   spec used = range_list(0, uses.size).filter(at => uses[at] != :left_out)
   claim result.size == used.size + 2
