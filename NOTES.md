@@ -1,21 +1,7 @@
 # Notes
 
 ## Open questions about the spec
-- **Must a discount be taken when it could be?** The spec says only when it can't be. So an invoice
-  paid by its deadline is tried both ways, in full and less its discount.
-- **Can a payment cover a document dated after it?** The spec doesn't rule that out, and prepayments
-  happen. So such documents are searched like the rest. They are flagged, and one key excludes them.
-- **Can an invoice be part paid?** Taken as no: a document is settled whole or not at all.
-- **Which day counts for a deadline?** The payment's date in the file. The deadline day is in time.
-- **May a discount be rounded another way?** Taken as no. Two invoices of 100.25 at 2% come to
-  196.48 here, but to 196.49 if the payer took 2% off their total, and then both are "in no
-  combination". Allowing either cent would find that, and offer more combinations.
-- **Should explaining one payment use up its documents?** Taken as no, so one invoice can be "in every
-  combination" for two payments, with no warning.
-- **Should a file that may be misread be refused?** These load today. Discounts under two other
-  headings, such as "Discount %" and "Discount date", are ignored, and so is a currency column. A
-  discount of 2 or 0.02 is an amount and not 2%, and 1e1% is 10%. 1,250 is never 1.25, even between
-  semicolons. INV-1, INV 1 and INV-01 are three documents.
+None.
 
 ## Rules that must always hold
 1. Every combination that I'm offered adds up to the payment, to the cent.
@@ -31,15 +17,22 @@
    marks, the documents and the payments alone.
 
 ## Other rules that a user would notice
-- A percentage discount is rounded to the nearest cent on each invoice, and a half goes up. One that
-  rounds to nothing is no discount. Only an invoice can have one, and it's less than the invoice.
+- An earned discount needn't have been taken, so the invoice is tried both in full and less its
+  discount. The payment's date in the file decides, and the deadline day is in time.
+- Documents that are dated after the payment are searched like the rest, and flagged.
+- There are no part payments. A document is settled whole or not at all.
+- A percentage is rounded to the nearest cent on each invoice, never on their total, and a half goes
+  up. One that rounds to nothing is no discount.
+- A discount without a % sign is an amount, even 2 or 0.02. Only an invoice can have a discount, and
+  it's less than the invoice.
 - The first bad row stops the file from loading, with its line number and exit code 1.
 - Two invoices, or two credit notes, can't share a reference. Case, invisible characters, full-width
   letters, the kind of hyphen and the kind or length of a space make no difference to that, or to a
-  heading or a type.
+  heading or a type. INV-1, INV 1 and INV-01 are different documents.
 - An amount has a decimal point and two places at most, and may have commas between thousands,
-  though not after a leading zero, as in 0,500. It can't be zero. Credit notes, and payments, may be
-  all negative or all positive, but not mixed.
+  though not after a leading zero, as in 0,500. 1,250 is never 1.25, even between semicolons.
+- An amount can't be zero. Credit notes, and payments, may be all negative or all positive, but not
+  mixed.
 - A file's amounts can total 10,000,000,000,000,000 at most, so that the sums are exact.
 - The file's separator may be a comma, a semicolon, a tab or a bar.
 - Documents and payments are listed oldest first.
@@ -49,5 +42,6 @@
   paid in full comes first, then discounted, and then left out.
 - If no combination fits, every document is "in no combination", even one that's pinned.
 - Any offered combination can be printed. If others fit too, the preview warns of that.
-- Each payment is explained by itself and keeps its own marks until the program ends. Nothing is
-  saved, so take settled documents out of the file before you explain the next payment.
+- Each payment is explained by itself, so one invoice can be "in every combination" for two of them.
+  Each keeps its own marks until the program ends. Nothing is saved, so take settled documents out
+  of the file before you explain the next payment.

@@ -25,6 +25,16 @@ One supplier's open documents and unexplained payments, as CSV in UTF-8:
 A discount is a percentage or an amount, and `discount_by` is the last day that earns it. Those two
 columns are optional, and any others are ignored.
 
+## What can catch you out
+
+- **A percentage is rounded on each invoice,** never on their total. Two invoices of 100.25 with 2%
+  off come to 196.48. If the payer took 2% off the total and paid 196.49, they don't fit.
+- **A percentage needs its % sign.** A discount of 2 is 2.00 off, and 0.02 is two cents.
+- **Discounts under a heading such as "Terms" aren't seen.** Those invoices are only tried in full,
+  so move their terms to `discount` and `discount_by`.
+- **Quitting without printing leaves a redirected file empty,** even if it held an earlier
+  explanation.
+
 ## Keys
 
 | Key | What it does |

@@ -57,6 +57,11 @@ test "commas may separate thousands" {
   expect amount_of(`"1,234"`) == 1234
 }
 
+test "a comma is never a decimal point, even between semicolons" {
+  read = parse("type;reference;date;amount\ninvoice;A;2026-03-01;1,250\npayment;P;2026-03-10;5")
+  expect read.documents[0].amount == 1250
+}
+
 test "an amount that's in doubt is refused" {
   text = each(
     "",
@@ -113,6 +118,11 @@ test "an invoice that's pasted in again is refused, though its spaces or hyphens
   again = each("INV-1\u{a0}A", "INV-1  A", "INV-1 A\u{200b}", "INV\u{2011}1 A")
   rows = "invoice,INV-1 A,2026-03-01,2.50,,\ninvoice,{again},2026-03-01,2.50,,"
   expect with_rows(rows) fails :bad_row(3, :repeated_reference)
+}
+
+test "INV-1 and INV-01 are different documents" {
+  rows = "invoice,INV-1,2026-03-01,5,,\ninvoice,INV-01,2026-03-01,5,,"
+  expect with_rows(rows).documents.size == 2
 }
 
 test "a reference with nothing to see is blank" {

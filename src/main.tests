@@ -3,6 +3,7 @@ import random
 import sockets { FakeSignals }
 import system { FakeDisk, FakeEnv, FakeLog, FakeStdin, FakeStdout }
 import unix { FakeTerminal }
+import extra/tui
 
 const ledger_text = """
   type,reference,date,amount,discount,discount_by
@@ -119,4 +120,71 @@ test "--memory decides whether a large search is cut short" {
   Stdin.after(1s, "\r")
   Stdin.after(2s, "q")
   expect main() == 0 and Stdout.out.contains(summary)
+}
+
+// Runs the program on this file, picks the first payment and quits. Returns the exit code.
+fn run_on(file: Str) -> u8 {
+  run_as_written()
+  Fs.files["ledger.csv"] = copy file.bytes
+  Stdin.after(1s, "\r")
+  Stdin.after(2s, "q")
+  main()
+}
+
+// Returns the list for the file's first payment, with its runs of spaces made single.
+fn list_for(file: Str) -> Text {
+  expect run_on(file) == 0 and Log.lines.is_empty()
+  var pane = tui.Pane.new(80, 24, 0)
+  _ = pane.push(Stdout.out.cut_bytes("\x1b[?1049l").0)
+  pane.frame(0).text().lines().map(line => line.words().list().join(" ")).join("\n")
+}
+
+// With 2% off A, the payment could be for either invoice.
+fn discount_file(headings: Str, discount: Str) -> Text {
+  """
+    type,reference,date,amount,{headings}
+    invoice,A,2026-03-01,500.00,{discount},2026-03-11
+    invoice,B,2026-03-02,490.00,,
+    payment,P,2026-03-10,490.00,,
+    """
+}
+
+const either_invoice = """
+  In some combinations (2)
+  > some A 2026-03-01 500.00 10.00 off 490.00
+  some B 2026-03-02 490.00
+  """
+
+test "a discount with a % sign is a percentage" {
+  list = list_for(discount_file("Discount,Discount by", each("2%", "2.0%", "2 %")))
+  expect list.contains("2 combinations fit.") and list.contains(either_invoice)
+}
+
+test "a discount without a % sign is an amount" {
+  list = list_for(discount_file("Discount,Discount by", "2"))
+  expect list.contains("Exactly one combination") and list.contains("""
+    In every combination (1)
+    > every B 2026-03-02 490.00 490.00
+    In no combination (1)
+    none A 2026-03-01 500.00 2.00 off
+    """)
+}
+
+test "a percentage is rounded on each invoice, and never on their total" {
+  invoices = """
+    type,reference,date,amount,discount,discount_by
+    invoice,A,2026-03-01,100.25,2%,2026-03-11
+    invoice,B,2026-03-02,100.25,2%,2026-03-11
+    """
+  paid = each("196.48", "196.49")
+  list = list_for("{invoices}\npayment,P,2026-03-11,{paid},,")
+  if paid == "196.49" {
+    expect list.contains("No combination of these") and list.contains("In no combination (2)")
+  } else {
+    expect list.contains("Exactly one combination") and list.contains("""
+      In every combination (2)
+      > every A 2026-03-01 100.25 2.01 off 98.24
+      every B 2026-03-02 100.25 2.01 off 98.24
+      """)
+  }
 }
