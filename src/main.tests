@@ -188,3 +188,22 @@ test "a percentage is rounded on each invoice, and never on their total" {
       """)
   }
 }
+
+// Returns the message that the file is refused with, which has to be all that's printed.
+fn refusal_of(file: Str) -> Text {
+  expect run_on(file) == 1 and Stdout.out.is_empty() and Log.lines.size == 1
+  Log.lines[0]
+}
+
+test "discounts under other headings are refused, and the first of those is named" {
+  (first, second) = each(("Discount %", "Discount date"), ("Early DISCOUNT", "Pay by"))
+  expect refusal_of(discount_file("{first},{second}", "2%"))
+    == "covered: the column \"{first}\" would be ignored. Discounts are read from \"discount\" and "
+      + "\"discount_by\", and a percentage needs its % sign"
+}
+
+test "beside a discount column, another heading may say discount" {
+  lines = discount_file("Discount,Discount by", "2%").lines()
+  list = list_for("{lines[0]},Discount taken\n" + lines[1..].map(line => "{line},no").join("\n"))
+  expect list.contains("2 combinations fit.") and list.contains(either_invoice)
+}
