@@ -228,3 +228,59 @@ test "headings and types mean what a person would read them as" (seed: u32) {
 
   expect parse(again) == parse(plain)
 }
+
+// Returns the message that the file is refused with, or none if it loads.
+fn refusal(file: Str) -> Text? {
+  _ = parse(file) catch e { return e.message() }
+  none
+}
+
+// What a heading means to the person who wrote it.
+type Meaning = required | discount | deadline | about_discounts | unrelated
+
+// Returns headings in any order, retyped in any way, each with its meaning and an invoice's cell.
+fn draw_columns(edit rng: Rng) -> List<(Text, Meaning, Text)> {
+  var columns: List<(Text, Meaning, Text)> = [
+    ("type", :required, "invoice"),
+    ("reference", :required, "A"),
+    ("date", :required, "2026-03-01"),
+    ("amount", :required, "500"),
+  ]
+
+  if rng.below(3) == 0 {
+    columns.extend([("discount", :discount, "2%"), ("discount by", :deadline, "2026-03-11")])
+  } else if rng.below(2) == 0 {
+    columns.push((one_of(edit rng, ["discount by", "discount_by"]), :deadline, ""))
+  }
+
+  starts: List<Str> = ["", "", "early ", "cash", "2% ", "no-"]
+  ends: List<Str> = ["", " %", "s", "_date", "-by", "by", " by date"]
+  unrelated: List<Str> = ["", "terms", "disc", "count", "dis count", "pay by"]
+  for _ in 0..rng.below(4) {
+    heading = "{one_of(edit rng, starts)}discount{one_of(edit rng, ends)}"
+    value = one_of(edit rng, ["", "3%", "no"])
+    if heading != "discount" and rng.below(2) == 0 {
+      columns.push((heading, :about_discounts, value))
+    } else {
+      columns.push((one_of(edit rng, unrelated), :unrelated, value))
+    }
+  }
+
+  rng.shuffle(edit columns)
+  columns.map(((heading, meaning, value)) => (retyped(edit rng, heading), meaning, value))
+}
+
+test "a file that speaks of discounts loads just if it has a column to read them from" (seed: u32) {
+  var rng = random.new(seed)
+  columns = draw_columns(edit rng)
+  invoice = columns.map(column => column.2).join(",")
+  payment = invoice.replace("invoice", "payment").replace("2%", "").replace("2026-03-11", "")
+  file = [columns.map(column => column.0).join(","), invoice, payment].join("\n")
+  if columns.any(column => column.1 == :discount) {
+    expect parse(file).documents[0].discount?.amount == 10
+  } else if columns.first_where(column => column.1 == :about_discounts) is some((heading, _, _)) {
+    expect refusal(file) is some(message) and message.contains("\"{heading}\"")
+  } else {
+    expect parse(file).documents[0].discount is none
+  }
+}
