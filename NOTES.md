@@ -15,6 +15,8 @@ None.
    labeled "in some" is in some and not in all.
 9. Pinning, excluding, undoing and resetting give the marks that I asked for. They leave the other
    marks, the documents and the payments alone.
+10. If a heading says "discount" and I have no `discount` column, I'm never given an answer that
+    ignores it. An empty `discount_by` column alone is fine.
 
 ## Other rules that a user would notice
 - An earned discount needn't have been taken, so the invoice is tried both in full and less its

@@ -23,7 +23,8 @@ One supplier's open documents and unexplained payments, as CSV in UTF-8:
     payment,BACS 7,2026-03-10,78.00,,
 
 A discount is a percentage or an amount, and `discount_by` is the last day that earns it. Those two
-columns are optional, and any others are ignored.
+columns are optional. But a file with no `discount` column is refused if any heading other than
+`discount_by` contains "discount", as "Discount %" does. Other columns are ignored.
 
 ## What can catch you out
 
@@ -31,7 +32,8 @@ columns are optional, and any others are ignored.
   off come to 196.48. If the payer took 2% off the total and paid 196.49, they don't fit.
 - **A percentage needs its % sign.** A discount of 2 is 2.00 off, and 0.02 is two cents.
 - **Discounts under a heading such as "Terms" aren't seen.** Those invoices are only tried in full,
-  so move their terms to `discount` and `discount_by`.
+  so move their terms to `discount` and `discount_by`. If the file has a `discount` column, even an
+  empty one, a column such as "Discount %" isn't seen either.
 - **Quitting without printing leaves a redirected file empty,** even if it held an earlier
   explanation.
 

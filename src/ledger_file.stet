@@ -37,6 +37,7 @@ pub type Error =
   | not_csv(csv.ParseError)
   | missing_column(Text)
   | repeated_column(Text)
+  | unread_discounts(heading: Text)
   | bad_row(line: Int, problem: Problem)
   | no_documents
   | no_payments
@@ -46,6 +47,8 @@ pub fn Error.message(self) -> Text {
     :not_csv(reason) => "{reason}"
     :missing_column(name) => "the first line has to name a column \"{name}\""
     :repeated_column(name) => "the first line names two columns \"{name}\""
+    :unread_discounts(heading) => "the column \"{heading}\" would be ignored. Discounts are read "
+      + "from \"discount\" and \"discount_by\", and a percentage needs its % sign"
     :bad_row(line, problem) => "line {line}: {problem.message}"
     :no_documents => "there are no invoices or credit notes"
     :no_payments => "there are no payments"
@@ -109,6 +112,10 @@ fn column_names(headings: [Text]) -> List<Text> {
   for name in required_columns + discount_columns {
     if names.count(each => each == name) > 1 { fail Error.repeated_column(name) }
   }
+
+  // `discount_by` is read even by itself, and a date in it is then refused with its row.
+  unread = names.find_where(name => name.contains("discount") and name != "discount_by")
+  if not names.has("discount") and unread is some(at) { fail Error.unread_discounts(headings[at]) }
 
   names
 }

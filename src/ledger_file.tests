@@ -135,6 +135,12 @@ test "discounts aren't lost if their headings have no-break spaces" {
   expect read.documents[0].discount?.amount == 1
 }
 
+test "a discount_by column alone has to be empty" {
+  start = "type,reference,date,amount,Discount by\npayment,P,2026-03-10,5,\ninvoice,A,2026-03-01,5,"
+  expect parse(start).documents.size == 1
+  expect parse(start + "2026-03-11") fails :bad_row(3, :deadline_alone)
+}
+
 test "a file needs its columns, a document and a payment" {
   expect parse("") fails :missing_column("type")
   expect parse("type,reference,date\n") fails :missing_column("amount")
