@@ -207,3 +207,43 @@ test "beside a discount column, another heading may say discount" {
   list = list_for("{lines[0]},Discount taken\n" + lines[1..].map(line => "{line},no").join("\n"))
   expect list.contains("2 combinations fit.") and list.contains(either_invoice)
 }
+
+// The invoices add up to the payment, if their currencies are ignored.
+fn currency_file(first: Str, second: Str, paid: Str, headings: Str = "Currency") -> Text {
+  """
+    type,reference,date,amount,{headings}
+    invoice,A,2026-03-01,100.00,{first}
+    invoice,B,2026-03-02,50.00,{second}
+    payment,P,2026-03-10,150.00,{paid}
+    """
+}
+
+test "a second currency is refused, with its line and both values" {
+  (file, message) = each(
+    (currency_file("EUR", "GBP", "GBP"), `line 3: the currency is "GBP", but it's "EUR"`),
+    (currency_file("GBP", "GBP", ""), `line 4: the currency is blank, but it's "GBP"`),
+    (currency_file(" ", " gbp", "GBP"), `line 3: the currency is "gbp", but it's blank`),
+  )
+  expect refusal_of(file)
+    == "covered: {message} on the first document or payment. A file can have only one currency"
+}
+
+test "a file in one currency is explained" {
+  list = list_for(
+    each(
+      currency_file("GBP", "gbp", " GBP "),
+      currency_file("", "", ""),
+      currency_file("GBP", "GBP", "GBP", headings: "Currency\n,,,,"),
+    )
+  )
+  expect list.contains("Exactly one combination") and list.contains("""
+    In every combination (2)
+    > every A 2026-03-01 100.00 100.00
+    every B 2026-03-02 50.00 50.00
+    """)
+}
+
+test "two currency columns are refused" {
+  file = currency_file("GBP,GBP", "GBP,GBP", "GBP,GBP", headings: "Currency,currency")
+  expect refusal_of(file) == `covered: the first line names two columns "currency"`
+}
