@@ -290,3 +290,45 @@ test "a file that speaks of discounts loads just if it has a column to read them
     expect parse(file).documents[0].discount is none
   }
 }
+
+// Writes the currency in one of the ways that would be the same heading.
+fn retyped_currency(edit rng: Rng, currency: Str) -> Text {
+  if not currency.is_ascii() { return currency }
+  retyped(edit rng, currency.replace(" ", one_of(edit rng, [" ", "_"])))
+}
+
+test "a file loads just if it's all in one currency, and then as if it had none" (seed: u32) {
+  var rng = random.new(seed)
+  currencies: List<Str> = ["", "gbp", "gbp 2", "eur", "$", "us$", "us dollar", "£", "€"]
+  usual = one_of(edit rng, currencies)
+  var kinds: List<Str> = ["invoice", "payment"]
+  for _ in 0..rng.below(5) {
+    kinds.push(one_of(edit rng, ["invoice", "credit", "payment"]))
+  }
+
+  rng.shuffle(edit kinds)
+
+  var without = "type,reference,date,amount\n"
+  var lines: List<Text> = ["type,{retyped(edit rng, "currency")},reference,date,amount"]
+  var rows = List<(Size, Str, Text)>()  // the line, the currency and how it's written
+  for number, kind in kinds {
+    if rng.below(4) == 0 { lines.push(one_of(edit rng, ["", ",,,,"])) }
+    currency = if rng.below(6) == 0 { one_of(edit rng, currencies) } else { usual }
+    written = retyped_currency(edit rng, currency)
+    rest = "R{number},{one_of(edit rng, days)},5"
+    without.add("{kind},{rest}\n")
+    lines.push("{kind},{written},{rest}")
+    rows.push((lines.size, currency, written))
+  }
+
+  file = lines.join("\n")
+  if rows.first_where(row => row.1 != rows[0].1) is some(odd) {
+    expect refusal(file) is some(message) and message.starts_with("line {odd.0}: the currency")
+    for (_, currency, written) in [rows[0], odd] {
+      shown = if currency.is_empty() { "blank" } else { "\"{unicode.trim(written)}\"" }
+      expect refusal(file) is some(message) and message.contains(shown)
+    }
+  } else {
+    expect parse(file) == parse(without)
+  }
+}
