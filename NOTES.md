@@ -1,7 +1,10 @@
 # Notes
 
 ## Open questions about the spec
-None.
+- **Should a heading such as "Currency code" or "Invoice currency" count as `currency`?** Taken as no,
+  since only that heading was asked for and every other file has to be read as before. So the amounts
+  in such a file are still added up, whatever their currencies. It could be refused, as a file with
+  "Discount %" is.
 
 ## Rules that must always hold
 1. Every combination that I'm offered adds up to the payment, to the cent.
@@ -17,6 +20,8 @@ None.
    marks, the documents and the payments alone.
 10. If a heading says "discount" and I have no `discount` column, I'm never given an answer that
     ignores it. An empty `discount_by` column alone is fine.
+11. Amounts that my file's `currency` column puts in different currencies are never added up or
+    matched.
 
 ## Other rules that a user would notice
 - An earned discount needn't have been taken, so the invoice is tried both in full and less its
@@ -30,7 +35,7 @@ None.
 - The first bad row stops the file from loading, with its line number and exit code 1.
 - Two invoices, or two credit notes, can't share a reference. Case, invisible characters, full-width
   letters, the kind of hyphen and the kind or length of a space make no difference to that, or to a
-  heading or a type. INV-1, INV 1 and INV-01 are different documents.
+  heading, a type or a currency. INV-1, INV 1 and INV-01 are different documents.
 - An amount has a decimal point and two places at most, and may have commas between thousands,
   though not after a leading zero, as in 0,500. 1,250 is never 1.25, even between semicolons.
 - An amount can't be zero. Credit notes, and payments, may be all negative or all positive, but not

@@ -24,13 +24,18 @@ One supplier's open documents and unexplained payments, as CSV in UTF-8:
 
 A discount is a percentage or an amount, and `discount_by` is the last day that earns it. Those two
 columns are optional. But a file with no `discount` column is refused if any heading other than
-`discount_by` contains "discount", as "Discount %" does. Other columns are ignored.
+`discount_by` contains "discount", as "Discount %" does.
+
+A `currency` column is optional too. Any other columns are ignored.
 
 ## What can catch you out
 
 - **A percentage is rounded on each invoice,** never on their total. Two invoices of 100.25 with 2%
   off come to 196.48. If the payer took 2% off the total and paid 196.49, they don't fit.
 - **A percentage needs its % sign.** A discount of 2 is 2.00 off, and 0.02 is two cents.
+- **A file can have only one currency,** and nothing is converted. If a column is headed `currency`,
+  a row that differs from the first is refused, and a blank differs from a named currency. A column
+  such as "Currency code" or "Ccy" isn't seen, so rename it.
 - **Discounts under a heading such as "Terms" aren't seen.** Those invoices are only tried in full,
   so move their terms to `discount` and `discount_by`. If the file has a `discount` column, even an
   empty one, a column such as "Discount %" isn't seen either.
@@ -106,7 +111,8 @@ on the screen.
 
 - That a search finishes when it has enough memory, and the order in which combinations are offered.
   The search is compared with trying everything, on up to 32 documents of up to 2,520 each.
-- Reading the file, which includes rounding a percentage and refusing a document that's listed twice.
+- Reading the file, which includes rounding a percentage, and refusing a document that's listed
+  twice, a second currency or discounts under another heading.
 - Which command each key gives, where the cursor and the arrows go, and the drawing of the screens.
 - How amounts are written, the explanation's layout, dates and notes on discount terms, the rest of
   its wording, and that the text which was set aside is what reaches standard output.

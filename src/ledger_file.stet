@@ -12,7 +12,7 @@ type Percent = Decimal(4)
 const max_total: Money = 10_000_000_000_000_000
 
 const required_columns: List<Text> = ["type", "reference", "date", "amount"]
-const discount_columns: List<Text> = ["discount", "discount_by"]
+const optional_columns: List<Text> = ["discount", "discount_by", "currency"]
 
 const minus_sign: Char = '\u{2212}'
 
@@ -39,6 +39,7 @@ pub type Error =
   | repeated_column(Text)
   | unread_discounts(heading: Text)
   | bad_row(line: Int, problem: Problem)
+  | mixed_currencies(line: Int, found: Text, first: Text)
   | no_documents
   | no_payments
 
@@ -50,9 +51,16 @@ pub fn Error.message(self) -> Text {
     :unread_discounts(heading) => "the column \"{heading}\" would be ignored. Discounts are read "
       + "from \"discount\" and \"discount_by\", and a percentage needs its % sign"
     :bad_row(line, problem) => "line {line}: {problem.message}"
+    :mixed_currencies(line, found, first) => "line {line}: the currency is {currency_text(found)}, "
+      + "but it's {currency_text(first)} on the first document or payment. A file can have only "
+      + "one currency"
     :no_documents => "there are no invoices or credit notes"
     :no_payments => "there are no payments"
   }
+}
+
+fn currency_text(currency: Str) -> Text {
+  if as_read(currency).is_empty() { "blank" } else { "\"{currency}\"" }
 }
 
 type RowType = document(Kind) | payment
@@ -70,6 +78,7 @@ type Rows {
   references: Set<(Kind, Text)> = Set(),
   is_negative: Map<RowType, Bool> = Map(),
   total: Money = 0,
+  first_currency: Text? = none,
 }
 
 // Returns the documents and the payments, each oldest first.
@@ -97,19 +106,19 @@ fn read_rows(text: Str) -> Rows {
 
     var row = Map<Text, Text>()
     for at, name in names { row[name] = reader.row[at] }
-    rows.add(row) catch problem { fail Error.bad_row(reader.line, problem) }
+    rows.add(row, reader.line) catch Problem(problem) { fail Error.bad_row(reader.line, problem) }
   }
 
   rows
 }
 
 fn column_names(headings: [Text]) -> List<Text> {
-  names = headings.map(heading => as_read(heading).replace(" ", "_"))
+  names = headings.map(heading => as_name(heading))
   for name in required_columns {
     if not names.has(name) { fail Error.missing_column(name) }
   }
 
-  for name in required_columns + discount_columns {
+  for name in required_columns + optional_columns {
     if names.count(each => each == name) > 1 { fail Error.repeated_column(name) }
   }
 
@@ -120,7 +129,7 @@ fn column_names(headings: [Text]) -> List<Text> {
   names
 }
 
-// The discount columns are optional, and read as blank if the file has none.
+// An optional column is read as blank if the file doesn't have it.
 fn cell(row: Map<Text, Text>, column: Str) -> Text { unicode.trim(row.get(column) else "") }
 
 // The text as a person would read it, for comparing. Pasting from a PDF or a web page brings in
@@ -136,8 +145,15 @@ fn as_read(text: Str) -> Text {
   unicode.name_key(unicode.words(visible).join(" "))
 }
 
-fn Rows.add(edit self, row: Map<Text, Text>) {
+// A heading or a currency, for comparing.
+fn as_name(text: Str) -> Text { as_read(text).replace(" ", "_") }
+
+fn Rows.add(edit self, row: Map<Text, Text>, line: Int) {
   type_of_row = row_type(as_read(cell(row, "type"))) else fail Problem.bad_type
+
+  // This comes before the amount, since another currency's may be written or signed differently.
+  @check_currency(cell(row, "currency"), line)
+
   reference = cell(row, "reference")
   if as_read(reference).is_empty() { fail Problem.no_reference }
   if printf.replace_control_chars(reference) != reference { fail Problem.bad_reference }
@@ -153,6 +169,15 @@ fn Rows.add(edit self, row: Map<Text, Text>) {
       if not @references.add((kind, as_read(reference))) { fail Problem.repeated_reference }
       @ledger.documents.push(Document { kind, reference, date, amount, discount })
     }
+  }
+}
+
+// A blank differs from a named currency, since exports often leave the home currency blank.
+fn Rows.check_currency(edit self, currency: Str, line: Int) {
+  if @first_currency is not some(first) {
+    @first_currency = currency
+  } else if currency != first and as_name(currency) != as_name(first) {
+    fail Error.mixed_currencies(line, currency, first)
   }
 }
 

@@ -141,6 +141,15 @@ test "a discount_by column alone has to be empty" {
   expect parse(start + "2026-03-11") fails :bad_row(3, :deadline_alone)
 }
 
+test "a second currency is named, whatever else is wrong with its document" {
+  start = "type,reference,date,amount,currency\ninvoice,A,2026-03-01,5,GBP\n"
+  rest = each("A,2026-03-01,5", `B,2026-03-01,"1.234,50"`)
+  expect parse("{start}invoice,{rest},EUR") fails :mixed_currencies(3, "EUR", "GBP")
+
+  // A row of totals isn't a document or a payment.
+  expect parse("{start}total,,,5,") fails :bad_row(3, :bad_type)
+}
+
 test "a file needs its columns, a document and a payment" {
   expect parse("") fails :missing_column("type")
   expect parse("type,reference,date\n") fails :missing_column("amount")

@@ -13,7 +13,7 @@ import ./ledger_file
 import ./view
 
 // Finds which open invoices and credit notes add up to a payment. FILE is CSV, with the columns
-// type, reference, date and amount, and optionally discount and discount_by.
+// type, reference, date and amount, and optionally discount, discount_by and currency.
 data Options {
   file: cli.File,
   supplier: Text?,          // address the explanation to this name
