@@ -247,3 +247,8 @@ test "two currency columns are refused" {
   file = currency_file("GBP,GBP", "GBP,GBP", "GBP,GBP", headings: "Currency,currency")
   expect refusal_of(file) == `covered: the first line names two columns "currency"`
 }
+
+test "a percentage with a letter in it is refused" {
+  expect refusal_of(discount_file("Discount,Discount by", each("1e1%", "2E0%", "20e-1%")))
+    == "covered: line 2: the discount has to be written like 2% or 12.50, and be below the amount"
+}
