@@ -341,3 +341,33 @@ test "a file loads just if it's all in one currency, and then as if it had none"
     expect parse(file) == parse(without)
   }
 }
+
+// What a clerk would read the text as, in thousandths: a sign, and digits around at most one point.
+fn thousandths(text: Str) -> Int? {
+  unsigned = text.strip_prefix("-") else text.trim_prefix("+")
+  (whole, fraction) = unsigned.cut('.')
+  places = fraction else ""
+  digits = try (whole + places).parse_digits(10)
+  digits * Int(10).pow(3 - places.size) * if text.starts_with("-") { -1 } else { 1 }
+}
+
+test "every short number is read as its plain digits, or else refused" {
+  pieces: List<Str> = ["", "0", "1", ".", "-", "+", "e", "E", "x"]
+  start = each(pieces) + each(pieces)
+  for text in pieces.flat_map(third => pieces.map(fourth => start + third + fourth)) {
+    if text.is_empty() { continue }
+    amount = amount_of(text).units catch _ { none }
+    off = (discount_of("10000", text) else 0).units catch _ { none }
+    percent_off = (discount_of("10000", "{text}%") else 0).units catch _ { none }
+    if thousandths(text) is some(meant) and meant >= 0 {
+      is_money = (text.cut('.').1 else "").size <= 2
+      expect amount == if is_money and meant > 0 { meant / 10 } else { none }
+      expect off == if is_money { meant / 10 } else { none }
+
+      // A thousandth of a percent of 10,000 is ten cents.
+      expect percent_off == if meant < 100_000 { 10 * meant } else { none }
+    } else {
+      expect (text, amount, off, percent_off) is (_, none, none, none)
+    }
+  }
+}
