@@ -38,6 +38,7 @@
   heading, a type or a currency. INV-1, INV 1 and INV-01 are different documents.
 - An amount has a decimal point and two places at most, and may have commas between thousands,
   though not after a leading zero, as in 0,500. 1,250 is never 1.25, even between semicolons.
+- An amount or a percentage that has a letter in it, such as 1e1%, is refused.
 - An amount can't be zero. Credit notes, and payments, may be all negative or all positive, but not
   mixed.
 - A file's amounts can total 10,000,000,000,000,000 at most, so that the sums are exact.

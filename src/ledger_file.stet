@@ -199,15 +199,19 @@ fn Rows.take_amount(edit self, type_of_row: RowType, text: Str) -> Money {
   written.abs()
 }
 
-// This is stricter than `Money.read`. 12,50 isn't 1250, 0,500 isn't 500, 1.500 may mean 1500, and
-// 1E+11 is what a spreadsheet writes once it has dropped some digits.
+// A Decimal's own `read` allows an exponent. But 1e1 is a slip, and 1E+11 is what a spreadsheet
+// writes once it has dropped some digits.
+fn parse_number<D: Decimal>(text: Str) -> D? {
+  if text.bytes.any(byte => byte.is_letter()) { none } else { D.read(text) }
+}
+
+// 12,50 isn't 1250, 0,500 isn't 500, and 1.500 may mean 1500.
 fn parse_money(text: Str) -> Money? {
-  if text.bytes.any(byte => byte.is_letter()) { return none }
   if text.cut('.') is (_, some(decimals)) and decimals.size > 2 { return none }
   plain = text.replace(",", "")
   if text != plain and text != plain.with_commas() { return none }
   if text != plain and text.trim_prefix("-").trim_prefix("+").starts_with("0") { return none }
-  Money.read(plain)
+  parse_number<Money>(plain)
 }
 
 fn parse_discount(full: Money, text: Str, deadline_text: Str) -> Discount? {
@@ -226,7 +230,7 @@ fn parse_discount(full: Money, text: Str, deadline_text: Str) -> Discount? {
 
 fn discount_amount(full: Money, text: Str) -> Money? {
   digits = text.strip_suffix("%") else return parse_money(text)
-  percent = try Percent.read(digits.trim())
+  percent = try parse_number<Percent>(digits.trim())
   if percent < 0 { return none }
   full.mul_div_decimal(percent, Percent(100), :half_up)
 }
