@@ -1,10 +1,7 @@
 # Notes
 
 ## Open questions about the spec
-- **Should a heading such as "Currency code" or "Invoice currency" count as `currency`?** Taken as no,
-  since only that heading was asked for and every other file has to be read as before. So the amounts
-  in such a file are still added up, whatever their currencies. It could be refused, as a file with
-  "Discount %" is.
+None.
 
 ## Rules that must always hold
 1. Every combination that I'm offered adds up to the payment, to the cent.
@@ -22,6 +19,11 @@
     ignores it. An empty `discount_by` column alone is fine.
 11. Amounts that my file's `currency` column puts in different currencies are never added up or
     matched.
+12. The suggestions really are the likeliest. Nothing that qualifies is left off unless 20 come
+    before it, or I'm told that the search for suggestions was cut short.
+13. A suggestion is only a guess. Looking at one changes no mark, label or count, nor what undo does
+    or the combination that the arrows show.
+14. Every rule about an offered or printed combination holds for a suggested one too.
 
 ## Other rules that a user would notice
 - An earned discount needn't have been taken, so the invoice is tried both in full and less its
@@ -42,6 +44,7 @@
 - An amount can't be zero. Credit notes, and payments, may be all negative or all positive, but not
   mixed.
 - A file's amounts can total 10,000,000,000,000,000 at most, so that the sums are exact.
+- Only a column headed `currency` is read as one. "Currency code" is ignored like any other.
 - The file's separator may be a comma, a semicolon, a tab or a bar.
 - Documents and payments are listed oldest first.
 - A reference is never cut short on the screen. If it's too long for its column, the row's figures
@@ -53,3 +56,18 @@
 - Each payment is explained by itself, so one invoice can be "in every combination" for two of them.
   Each keeps its own marks until the program ends. Nothing is saved, so take settled documents out
   of the file before you explain the next payment.
+- A combination qualifies as a suggestion if it fits under the current marks and has three exceptions
+  at most, whether or not the arrows offer it. Each of these is one exception:
+  - An invoice that's left out, isn't excluded, and is dated strictly between the combination's
+    oldest and newest invoices. Credit notes are never skipped, and don't set those dates. If more
+    invoices are skipped than paid, the paid ones are counted instead, as scattered.
+  - An invoice that's paid in full though the payment earned its discount, unless `f` pinned it.
+  - A document in the combination that's dated after the payment, unless it's pinned in any way.
+- One invoice can be up to three exceptions: scattered, a missed discount and later.
+- Suggestions with the fewest exceptions come first, then those with the fewest documents, and then
+  the arrows' order decides. At most 20 are listed, and the screen says if more qualify.
+- Suggestions work when the full search is cut short. Their preview then always warns that other
+  combinations may fit.
+- For 60 documents of up to 100,000 each, with at most eight credit notes and three invoices a day,
+  suggestions take about two seconds at most. On a harder file, their search may be cut short rather
+  than pass about ten seconds or outgrow `--memory`, and then nothing is listed.
