@@ -19,3 +19,16 @@ pub fn with_discount(document: Document, amount: Money, deadline: Int) -> Docume
 pub fn payment_on_10th(amount: Money) -> Payment {
   Payment { reference: "PAY", date: march(10), amount }
 }
+
+pub fn payment_on_20th(amount: Money) -> Payment {
+  Payment { ..payment_on_10th(amount), date: march(20) }
+}
+
+pub fn on_day(day: Int, document: Document) -> Document {
+  Document { ..document, date: march(day) }
+}
+
+// Invoices A, B, C and so on, a day apart from the 1st.
+pub fn daily_invoices(amounts: [Money]) -> List<Document> {
+  List.filled_by(amounts.size, at => on_day(at + 1, invoice("{Char(u8('A' + at))}", amounts[at])))
+}
