@@ -21,6 +21,15 @@ pub data Suggestion {
   newest: Date,
 }
 
+// A lower score is likelier.
+pub data Score { exceptions: Size = 0, documents: Size = 0 }
+
+Score is Ordered
+
+pub fn Suggestion.score(self) -> Score {
+  Score { exceptions: @exceptions.size, documents: @documents }
+}
+
 pub fn Suggestion.of(question: Question, uses: [Use]) -> Suggestion {
   items = question.items
   positions = List.filled_by(items.size, at => Size(at))
