@@ -26,6 +26,10 @@ pub data Score { exceptions: Size = 0, documents: Size = 0 }
 
 Score is Ordered
 
+pub fn Score.plus(self, other: Score) -> Score {
+  Score { exceptions: @exceptions + other.exceptions, documents: @documents + other.documents }
+}
+
 pub fn Suggestion.score(self) -> Score {
   Score { exceptions: @exceptions.size, documents: @documents }
 }
