@@ -110,8 +110,10 @@ fn draw_question(edit rng: Rng, count: Size) -> Question {
   Question { payment: payment_on_20th(Money.units(max(cents, 4))), items }
 }
 
-fn likeliest(asked: Question) -> Likeliest {
-  :found(found) = suggest(asked) else panic("the search was cut short")
+const plenty = 256 << 20
+
+fn likeliest(asked: Question, max_bytes: Size = plenty) -> Likeliest {
+  :found(found) = suggest(asked, max_bytes) else panic("the search was cut short")
   found
 }
 
@@ -122,7 +124,17 @@ test "the suggestions agree with trying everything" (seed: u32) {
   expect_same_as_model(asked, likeliest(asked))
 }
 
-// If the drawing stopped reaching one of these, the test above would pass without trying it.
+test "they agree with any room for the tables, even none" (seed: u32) {
+  set_time_limit(120s)
+  var rng = random.new(seed)
+  asked = draw_question(edit rng, 1 + rng.below(12))
+  needed = working_bytes(asked.items.size)
+  room = rng.below(one_of(edit rng, [1, 5000, 50_000, 500_000]))
+  expect_same_as_model(asked, likeliest(asked, needed + room))
+  expect suggest(asked, needed - 1) is :cut_short
+}
+
+// If the drawing stopped reaching one of these, the tests above would pass without trying it.
 test "drawn questions meet every kind of exception, and full and empty lists" {
   set_time_limit(120s)
   var seen = Set<Text>()
@@ -146,8 +158,66 @@ test "a search that runs out of steps lists nothing, and any other is right" (
 ) {
   var rng = random.new(seed)
   asked = draw_question(edit rng, 8)
-  expect suggest(asked, max_steps: 0) is :cut_short
-  if suggest(asked, max_steps: 4 * Int(steps)) is :found(found) {
+  expect suggest(asked, plenty, max_steps: 0) is :cut_short
+  if suggest(asked, plenty, max_steps: 4 * Int(steps)) is :found(found) {
     expect_same_as_model(asked, found)
   }
+}
+
+// Trying everything in each half reaches runs that are long enough for the tables to overflow.
+test "they agree on two dozen documents with everyday amounts" {
+  set_time_limit(120s)
+  var rng = random.new(each(0..12))
+  documents = List.filled_by(24, at => {
+    amount = Money.units(2000 + rng.below(20_000))
+    document = match at % 6 {
+      1 => with_discount(invoice("{at}", amount), Money.units(amount.units / 50), 20)
+      3 => credit_note("{at}", Money.units(amount.units / 10))
+      else => invoice("{at}", amount)
+    }
+
+    on_day(14 + at / 3, document)
+  })
+
+  paid = documents[rng.below(8)..20].sum(it => it.signed_amount() - (it.discount?.amount else 0))
+  asked = Question.new(payment_on_20th(paid), documents)
+  found = likeliest(asked, 1 << (17 + rng.below(8)))
+  expect found.listed.size > 1
+  expect_same_as_model(asked, found)
+}
+
+// Eight credit notes, and 52 invoices that have earned their discounts, three to a day.
+fn five_dozen(
+  paid: Money,
+  invoice_at: fn(Int) -> (Money, Money),
+  credit_at: fn(Int) -> Money,
+) -> Question {
+  invoices = List.filled_by(52, at => {
+    (amount, off) = invoice_at(at)
+    on_day(1 + at / 3, with_discount(invoice("I{at}", amount), off, 20))
+  })
+
+  credit_notes = List.filled_by(8, at => on_day(2 + 2 * at, credit_note("C{at}", credit_at(at))))
+  Question.new(payment_on_20th(paid), (invoices + credit_notes).sorted_by(it => it.date))
+}
+
+test "five dozen documents take a tenth of the steps, even if nothing fits to narrow the search" {
+  set_time_limit(120s)
+  var rng = random.new(1)
+  amounts = List.filled_by(60, _ => Money.units(100 * (1 + rng.below(100_000))))
+  asked = five_dozen(
+    1_234_567.89,
+    at => (amounts[at], Money.units(amounts[at].units / 50)),
+    at => amounts[52 + at],
+  )
+  expect suggest(asked, plenty, default_max_steps / 10)
+    == :found(Likeliest { listed: [], has_more: false })
+}
+
+test "millions of ties don't slow it down" {
+  // Any 38 invoices fit, with three discounts missed and any four credit notes.
+  asked = five_dozen(380_002.96, _ => (10_001, 1), _ => 0.01)
+  :found(found) = suggest(asked, plenty, max_steps: 100_000) else panic("it was cut short")
+  expect found.has_more
+    and found.listed.all(it => it.score() == Score { exceptions: 3, documents: 42 })
 }
