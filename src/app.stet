@@ -3,8 +3,9 @@ import ./explanation
 import ./inquiry { Inquiry }
 import ./ledger { Ledger }
 import ./question { Mark, Question, earned_discount }
+import ./suggest { Suggestions }
 
-pub type Screen = payments | documents | preview(Text)
+pub type Screen = payments | documents | preview(Text) | suggestions
 
 // Only this module changes an App, so that its claims hold whatever the view does.
 pub type App {
@@ -17,6 +18,9 @@ pub type App {
   pub readonly document: Size = 0,
   // By payment, so that the work on one is still there after a look at another.
   pub readonly inquiries: Map<Size, Inquiry> = Map(),
+  // What `suggest` last found, and the position of the one that's selected.
+  pub readonly suggestions: Suggestions = :cut_short,
+  pub readonly suggestion: Size = 0,
   // Why the last key did nothing, or empty.
   pub notice: Text = "",
   // The explanation to print once the screen has been left.
@@ -64,7 +68,7 @@ pub fn App.select_document(edit self, at: Size) { @document = at }
 
 pub fn App.go_back(edit self) {
   @screen = match @screen {
-    :preview(_) => :documents
+    :preview(_) | :suggestions => :documents
     :documents | :payments => :payments
   }
 }
@@ -159,6 +163,20 @@ pub fn App.preview(edit self) {
   } else {
     @notice = "There's no combination to print."
   }
+}
+
+pub fn App.suggest(edit self) {
+  proved require @screen is :documents
+
+  @suggestions = @inquiry().suggestions()
+  @suggestion = 0
+  @screen = :suggestions
+}
+
+pub fn App.select_suggestion(edit self, at: Size) {
+  proved require @screen is :suggestions
+
+  @suggestion = at
 }
 
 // Has the explanation that's on the screen printed.

@@ -2,6 +2,7 @@
 import ./explanation
 import ./question { Mark, Question, Use, explains, is_possible }
 import ./search { Outcome, Standing, has_every_answer, has_no_repeats, is_sound }
+import ./suggest { Suggestions }
 
 pub type Inquiry {
   pub readonly question: Question,
@@ -218,6 +219,8 @@ pub fn Inquiry.has_several(self) -> Bool {
 
   @outcome is :finished(findings) and findings.combinations.size > 1
 }
+
+pub fn Inquiry.suggestions(self) -> Suggestions { suggest.suggest(@question, @max_bytes) }
 
 // Moves through the offered combinations, going round from the last to the first.
 pub fn Inquiry.page(edit self, step: Int) {

@@ -4,8 +4,9 @@ import extra/term_ui as ui
 import extra/tui { Style }
 import ./app { App }
 import ./document_list
-import ./inquiry { Inquiry }
+import ./inquiry { FitCount, Inquiry }
 import ./ledger { Document, Payment, money_text }
+import ./suggestion_list
 
 // A list's item may begin with a heading, so the rows highlight themselves.
 pub const theme = ui.Theme { selection: Style {}, inactive_selection: Style {} }
@@ -24,6 +25,7 @@ pub fn show(edit app: App) {
     :payments => payments_screen(edit app)
     :documents => documents_screen(edit app)
     :preview(text) => preview_screen(edit app, text)
+    :suggestions => suggestions_screen(edit app)
   }
 
   if ui.is_pressed(:char('q')) { ui.quit() }
@@ -84,11 +86,12 @@ fn document_keys(edit app: App) {
     ("d", "pin discounted"),
     ("f", "pin in full"),
     ("l", "exclude later"),
-    ("u", "undo"),
+    ("s", "suggest"),
   ])
   key_line([
     ("←→", "combination"),
-    ("n", "next in doubt"),
+    ("n", "next doubt"),
+    ("u", "undo"),
     ("r", "reset"),
     ("Enter", "explain"),
     ("Esc", "back"),
@@ -103,10 +106,49 @@ fn document_keys(edit app: App) {
   if ui.is_pressed(:char('n')) { app.next_in_doubt() }
   if ui.is_pressed(:char('u')) { app.undo() }
   if ui.is_pressed(:char('r')) { app.clear_marks() }
+  if ui.is_pressed(:char('s')) { app.suggest() }
   if ui.is_pressed(:left) { app.page(-1) }
   if ui.is_pressed(:right) { app.page(1) }
   if ui.is_pressed(:enter) { app.preview() }
   if ui.is_pressed(:escape) { app.go_back() }
+}
+
+fn suggestions_screen(edit app: App) {
+  proved require app.screen is :suggestions
+
+  ui.text(heading(app.inquiry().question.payment), style: bold)
+  ui.text("Suggestions are only likely. {fits_in_all(app.inquiry().fit_count())}")
+  ui.separator()
+  match app.suggestions {
+    :cut_short =>
+      no_suggestions("The search for suggestions was cut short. Pin or exclude some documents.")
+    :found(likeliest) if likeliest.listed.is_empty() =>
+      no_suggestions("There's nothing to suggest, as a suggestion has three exceptions at most.")
+    :found(likeliest) => {
+      app.select_suggestion(suggestion_list.show(app.inquiry().question, likeliest, app.suggestion))
+      ui.separator()
+      key_line([("↑↓", "select"), ("PgUp PgDn", "scroll details"), ("Esc", "back"), ("q", "quit")])
+    }
+  }
+
+  if ui.is_pressed(:escape) { app.go_back() }
+}
+
+fn no_suggestions(reason: Str) {
+  ui.text(reason, warning)
+  ui.spacer()
+  ui.separator()
+  key_line([("Esc", "back"), ("q", "quit")])
+}
+
+fn fits_in_all(count: FitCount) -> Text {
+  match count {
+    :unknown => "It isn't known how many combinations fit."
+    :exactly(0) => "No combination fits."
+    :exactly(1) => "Exactly one combination fits."
+    :exactly(several) => "{several} combinations fit in all."
+    :more_than(several) => "More than {several} combinations fit in all."
+  }
 }
 
 fn preview_screen(edit app: App, text: Str) {
