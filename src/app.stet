@@ -5,7 +5,7 @@ import ./ledger { Ledger }
 import ./question { Mark, Question, earned_discount }
 import ./suggest { Suggestions }
 
-pub type Screen = payments | documents | preview(Text) | suggestions
+pub type Screen = payments | documents | preview(Text) | suggestions | suggestion_preview(Text)
 
 // Only this module changes an App, so that its claims hold whatever the view does.
 pub type App {
@@ -68,6 +68,7 @@ pub fn App.select_document(edit self, at: Size) { @document = at }
 
 pub fn App.go_back(edit self) {
   @screen = match @screen {
+    :suggestion_preview(_) => :suggestions
     :preview(_) | :suggestions => :documents
     :documents | :payments => :payments
   }
@@ -179,11 +180,26 @@ pub fn App.select_suggestion(edit self, at: Size) {
   @suggestion = at
 }
 
+// Shows the explanation for the selected suggestion, if there is one.
+pub fn App.preview_suggestion(edit self) {
+  proved require @screen is :suggestions
+
+  if @suggestions.combination(@suggestion) is some(uses) {
+    @screen = :suggestion_preview(explanation.write(@inquiry().question, uses, @supplier))
+  }
+}
+
 // Has the explanation that's on the screen printed.
 pub fn App.confirm(edit self) {
-  proved require @screen is :preview(_)
-  claim @inquiry().combination() is some(uses)
-    and @to_print == explanation.write(@inquiry().question, uses, @supplier)
+  proved require @screen is :preview(_) | :suggestion_preview(_)
+  claim @screen == old @screen
+  claim if @screen is :preview(_) {
+    @inquiry().combination() is some(uses)
+      and @to_print == explanation.write(@inquiry().question, uses, @supplier)
+  } else {
+    @suggestions.combination(@suggestion) is some(uses)
+      and @to_print == explanation.write(@inquiry().question, uses, @supplier)
+  }
 
-  if @screen is :preview(text) { @to_print = text }
+  if @screen is :preview(text) | :suggestion_preview(text) { @to_print = text }
 }

@@ -76,6 +76,17 @@ test "the explanation is printed after the screen is left" {
   expect printed.contains("To: Acme\n\nOur payment BACS 7 of 78.00 on 2026-03-10 covered:\n")
 }
 
+const only_third_invoice = """
+  Our payment BACS 7 of 78.00 on 2026-03-10 covered:
+
+  Document       Date        Amount  Discount   Paid
+  Invoice INV-3  2026-03-04   78.00            78.00
+  Total                                        78.00
+
+  Please apply the payment to these documents on our account.
+
+  """
+
 test "all that's printed is the combination that was confirmed" {
   run_as_written()
   Fs.files["ledger.csv"] = copy "{ledger_text}\ninvoice,INV-3,2026-03-04,78.00,,".bytes
@@ -88,16 +99,16 @@ test "all that's printed is the combination that was confirmed" {
   expect main() == 0
 
   (_, some(printed)) = Stdout.out.cut_bytes("\x1b[?1049l") else panic("the screen wasn't left")
-  expect printed.utf8() == """
-    Our payment BACS 7 of 78.00 on 2026-03-10 covered:
+  expect printed.utf8() == only_third_invoice
+}
 
-    Document       Date        Amount  Discount   Paid
-    Invoice INV-3  2026-03-04   78.00            78.00
-    Total                                        78.00
+test "a suggestion is printed in the same words" {
+  run_as_written()
+  Fs.files["ledger.csv"] = copy "{ledger_text}\ninvoice,INV-3,2026-03-04,78.00,,".bytes
 
-    Please apply the payment to these documents on our account.
-
-    """
+  // The arrows show INV-1 and the credit note, but INV-3 alone is likelier.
+  Stdin.after(1s, "\rs\r\r")
+  expect main() == 0 and Stdout.out.cut_bytes("\x1b[?1049l").1?.utf8() == only_third_invoice
 }
 
 test "quitting from the preview prints nothing" {

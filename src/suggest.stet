@@ -11,6 +11,11 @@ import ./turns { Phase }
 // A search that was cut short lists nothing, since it may not have reached the likeliest.
 pub type Suggestions = found(Likeliest) | cut_short
 
+pub fn Suggestions.combination(self, at: Size) -> List<Use>? {
+  :found(likeliest) = self else return none
+  (try likeliest.listed.get(at)).uses
+}
+
 // Work is counted and not timed, so that a file gets the same answer on any machine. This many
 // steps take two to six seconds.
 const default_max_steps = 60_000_000

@@ -73,6 +73,48 @@ test "a run comes first, then one with a skip, and then scattered invoices" {
     """)
 }
 
+// The references in the explanation that has been set aside to print.
+fn Terminal.printed(self) -> Text {
+  rows = (@app.to_print else "").lines().filter_map(line => line.strip_prefix("Invoice "))
+  rows.map(row => row.cut(' ').0).join(" ")
+}
+
+test "Enter previews the selected suggestion with a warning, and Enter again prints it" {
+  var terminal = five_invoices()
+  preview = terminal.press("s" + down + "\r")
+  expect preview.contains("Other combinations fit too") and terminal.app.to_print is none
+  expect preview.contains(
+    "Invoice B 2026-03-02 200.00 200.00\nInvoice D 2026-03-04 400.00 400.00\nTotal"
+  )
+
+  _ = terminal.press("\r")
+  expect terminal.session.has_quit() and terminal.printed() == "B D"
+}
+
+test "Esc goes back a screen at a time, and looking has changed nothing" {
+  var terminal = five_invoices()
+  documents = terminal.press(each("", down + "\x1b[C\x1b[C"))
+  list = terminal.press("s" + down)
+  _ = terminal.press("\r")
+  expect terminal.press(escape) == list and terminal.press(escape) == documents
+  expect documents.contains("3 combinations fit.")
+    and documents.contains("In some combinations (5)")
+  expect terminal.press("u").contains("There's nothing to undo.")
+}
+
+test "q quits from the list and from its preview, and prints nothing" {
+  var terminal = five_invoices()
+  _ = terminal.press(each("sq", "s\rq"))
+  expect terminal.session.has_quit() and terminal.app.to_print is none
+}
+
+test "the preview warns of another combination even if that isn't suggested" {
+  // A, C, E, G and I fit too, but they skip four.
+  var terminal = Terminal.new(341, daily_invoices([1, 2, 4, 8, 16, 32, 64, 128, 256, 341]))
+  expect terminal.suggested() == ["0: J"]
+    and terminal.press("s\r").contains("Other combinations fit too")
+}
+
 test "the selection stops at each end, and starts from the first each time" {
   var terminal = five_invoices()
   expect terminal.press("s" + up + page_down).contains("Suggestion 1 of 3")
@@ -90,6 +132,9 @@ test "suggestions follow the marks" {
   terminal = five_invoices()
   _ = terminal.press(down.repeat(4) + "p")
   expect terminal.suggested() == ["2: A E"]
+
+  preview = terminal.press("s\r")
+  expect preview.contains("Total 600.00") and not preview.contains("Other combinations")
 }
 
 test "a missed discount is an exception until the invoice is pinned in full" {
@@ -202,7 +247,13 @@ test "suggestions work when the full search is cut short" {
   expect screen.contains("It isn't known how many combinations fit.")
     and screen.contains("skips I20")
   expect screen.contains("1 of 1\n> 1 exception 24 documents invoices of 2026-01-11 to 2026-02-04")
+  expect terminal.press("\r").contains("Other combinations may fit too")
+  expect terminal.press(escape) == screen
   expect terminal.press(escape) == before and before.contains("Not known (60)")
+
+  _ = terminal.press("s\r\r")
+  paid = List.filled_by(25, at => at + 11).filter(number => number != 20)
+  expect terminal.printed() == paid.map(number => "I{number}").join(" ")
 }
 
 test "if their own search is cut short, it says so and lists nothing" {

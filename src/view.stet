@@ -24,7 +24,7 @@ pub fn show(edit app: App) {
   match app.screen {
     :payments => payments_screen(edit app)
     :documents => documents_screen(edit app)
-    :preview(text) => preview_screen(edit app, text)
+    :preview(text) | :suggestion_preview(text) => preview_screen(edit app, text)
     :suggestions => suggestions_screen(edit app)
   }
 
@@ -127,10 +127,17 @@ fn suggestions_screen(edit app: App) {
     :found(likeliest) => {
       app.select_suggestion(suggestion_list.show(app.inquiry().question, likeliest, app.suggestion))
       ui.separator()
-      key_line([("↑↓", "select"), ("PgUp PgDn", "scroll details"), ("Esc", "back"), ("q", "quit")])
+      key_line([
+        ("↑↓", "select"),
+        ("PgUp PgDn", "scroll details"),
+        ("Enter", "explain"),
+        ("Esc", "back"),
+        ("q", "quit"),
+      ])
     }
   }
 
+  if ui.is_pressed(:enter) { app.preview_suggestion() }
   if ui.is_pressed(:escape) { app.go_back() }
 }
 
@@ -152,11 +159,13 @@ fn fits_in_all(count: FitCount) -> Text {
 }
 
 fn preview_screen(edit app: App, text: Str) {
-  proved require app.screen is :preview(stored) and stored == text
+  proved require app.screen is :preview(stored) | :suggestion_preview(stored) and stored == text
 
   ui.label("Explanation for the supplier", style: bold)
   if app.inquiry().has_several() {
     ui.text("Other combinations fit too. Check that this is the one that was paid.", warning)
+  } else if app.inquiry().fit_count() is :unknown {
+    ui.text("Other combinations may fit too. Check that this is the one that was paid.", warning)
   }
 
   ui.separator()
