@@ -33,6 +33,7 @@ table Key  | bytes: Str {
   next     | "n"
   undo     | "u"
   reset    | "r"
+  suggest  | "s"
   up       | "\x1b[A"
   down     | "\x1b[B"
   right    | "\x1b[C"
@@ -64,7 +65,7 @@ fn paid(paper: Paper, way: Way) -> Int {
 // The first 201 combinations, and the ways in which any combination at all pays each document.
 data Answer { first: List<List<Way>> = [], ways: List<List<Way>> = [], is_cut_short: Bool = false }
 
-fn solve(papers: [Paper], allowed: [List<Way>], cents: Int) -> Answer {
+fn solve(papers: [Paper], allowed: [List<Way>], cents: Int, limit: Size = 201) -> Answer {
   // What the documents from each position on can add up to.
   var sums = List.filled(papers.size, Set<Int>())
   sums.push(Set.of([0]))
@@ -86,7 +87,7 @@ fn solve(papers: [Paper], allowed: [List<Way>], cents: Int) -> Answer {
     starts = starts
       .flat_map(((start, rest)) => used.map(((way, part)) => (start + [way], rest - part)))
       .filter(((_, rest)) => owed.has(rest))
-    starts.truncate(201)
+    starts.truncate(limit)
   }
 
   Answer { first: starts.map(((start, _)) => start), ways }
@@ -98,7 +99,40 @@ fn Answer.group(self, at: Size) -> Group {
   if @ways[at].has(:unpaid) { :in_some } else { :in_every }
 }
 
-type Place = picking | narrowing | previewing | printed
+// A combination, with its exceptions in words and the days of its invoices.
+data Guess { ways: List<Way>, exceptions: List<Text>, documents: Size, days: List<Size> }
+
+fn guess(papers: [Paper], tags: [Tag], ways: [Way], day: Size) -> Guess {
+  positions = List.filled_by(papers.size, at => Size(at))
+  used = positions.filter(at => ways[at] != :unpaid)
+  invoices = used.filter(at => not papers[at].is_credit)
+  dated = invoices.map(at => papers[at].day)
+  skipped = positions.filter(at => {
+    not (used.has(at) or papers[at].is_credit or tags[at] == :excluded)
+      and dated[0] < papers[at].day < dated[dated.size - 1]
+  })
+
+  var exceptions: List<Text> = if skipped.size > invoices.size {
+    invoices.map(at => "pays {papers[at].reference} as a scattered invoice")
+  } else {
+    skipped.map(at => "skips {papers[at].reference}")
+  }
+
+  for at in invoices {
+    if ways[at] == :whole and papers[at].is_earned_on(day) and tags[at] != :pin_full {
+      exceptions.push("misses the discount on {papers[at].reference}")
+    }
+  }
+
+  for at in used.filter(at => papers[at].day > day and tags[at] == :untagged) {
+    kind = if papers[at].is_credit { "credit note" } else { "invoice" }
+    exceptions.push("has {kind} {papers[at].reference}, dated later than the payment")
+  }
+
+  Guess { ways, exceptions, documents: used.size, days: dated }
+}
+
+type Place = picking | narrowing | previewing | guessing | previewing_guess | printed
 
 // What the clerk has done about one payment.
 data Work { tags: List<Tag>, earlier: List<List<Tag>> = [], page: Size = 0 }
@@ -113,6 +147,11 @@ data Model {
   // This is none if it has to be worked out again.
   answer: Answer? = none,
   notice: Text = "",
+  // All that qualify as suggestions, or none if their search was cut short.
+  guesses: List<Guess>? = none,
+  guess: Size = 0,
+  // The combination that was last previewed.
+  chosen: List<Way> = [],
 }
 
 fn Model.remittance(self) -> Remittance { @ledger.payments[@payment] }
@@ -125,11 +164,30 @@ fn Model.order(self) -> List<Size> {
 
 fn Model.selected(self) -> Size { @cursor else @order()[0] }
 
-fn Model.solve(edit self, is_cut_short: Bool) {
-  allowed = List.filled_by(@ledger.papers.size, at => {
+fn Model.allowed(self) -> List<List<Way>> {
+  List.filled_by(@ledger.papers.size, at => {
     ways_to_pay(@ledger.papers[at], @work[@payment].tags[at], @remittance().day)
   })
+}
 
+// Eight documents have no more combinations than this.
+const max_guessed = 6561
+
+// Too many fit dozens of documents for the model to try them all. src/suggest.tests has those.
+fn Model.can_guess(self) -> Bool { @ledger.papers.size <= 8 or @solved().first.size <= 200 }
+
+fn Model.find_guesses(edit self) {
+  payment = @remittance()
+  @guesses = solve(@ledger.papers, @allowed(), payment.cents, max_guessed).first
+    .map(ways => guess(@ledger.papers, @work[@payment].tags, ways, payment.day))
+    .filter(each => each.exceptions.size <= 3)
+    .sorted_by(each => (each.exceptions.size, each.documents))
+}
+
+fn Model.listed(self) -> List<Guess> { copy (@guesses else []).first_items(20) }
+
+fn Model.solve(edit self, is_cut_short: Bool) {
+  allowed = @allowed()
   @answer = if is_cut_short {
     Answer { ways: allowed, is_cut_short }
   } else {
@@ -144,7 +202,13 @@ fn Model.press(edit self, key: Key) {
     (:picking, :down) => @payment = min(@payment + 1, @work.size - 1)
     (:picking, :enter) => (@place, @cursor, @answer) = (:narrowing, none, none)
     (:narrowing, _) => @narrow(key)
-    (:previewing, :enter) => @place = :printed
+    (:guessing, :up) => @guess = max(@guess - 1, 0)
+    (:guessing, :down) if @guess + 1 < @listed().size => @guess += 1
+    (:guessing, :enter) if not @listed().is_empty() =>
+      (@place, @chosen) = (:previewing_guess, copy @listed()[@guess].ways)
+    (:guessing, :escape) => @place = :narrowing
+    (:previewing_guess, :escape) => @place = :guessing
+    (:previewing | :previewing_guess, :enter) => @place = :printed
     (:previewing, :escape) => @place = :narrowing
     else => {}
   }
@@ -189,8 +253,13 @@ fn Model.narrow(edit self, key: Key) {
     :left => @work[@payment].page = (@work[@payment].page - 1).floor_mod(max(offered, 1))
     :enter => if offered > 0 {
       @place = :previewing
+      @chosen = @solved().first[@work[@payment].page]
     } else {
       @notice = "There's no combination to print."
+    }
+    :suggest => {
+      (@place, @guess) = (:guessing, 0)
+      @find_guesses()
     }
     :escape => @place = :picking
   }
@@ -229,10 +298,15 @@ fn Model.summary(self) -> Text {
   }
 }
 
+fn Model.heading(self) -> Text {
+  payment = @remittance()
+  "Payment of {cents_text(payment.cents)} on {days[payment.day]}, {payment.reference}"
+}
+
 fn Model.list_lines(self) -> List<Text> {
-  (payment, page) = (@remittance(), @work[@payment].page)
+  page = @work[@payment].page
   var lines: List<Text> = [
-    "Payment of {cents_text(payment.cents)} on {days[payment.day]}, {payment.reference}",
+    @heading(),
     @summary(),
     "Document Date Amount {if @solved().first.is_empty() { "" } else { "Paid in #{page + 1}" }}",
   ]
@@ -268,6 +342,46 @@ fn Model.list_row(self, at: Size) -> Text {
   "{cursor} {label} {paper.reference} {days[paper.day]} {amount} {notes.join(", ")} {part}"
 }
 
+fn Model.guess_lines(self) -> List<Text> {
+  in_all: Text = match @solved().first.size {
+    _ if @solved().is_cut_short => "It isn't known how many combinations fit."
+    0 => "No combination fits."
+    1 => "Exactly one combination fits."
+    201 => "More than 200 combinations fit in all."
+    count => "{count} combinations fit in all."
+  }
+
+  var lines: List<Text> = [@heading(), "Suggestions are only likely. {in_all}"]
+  guesses = @guesses
+    else return lines + ["The search for suggestions was cut short. Pin or exclude some documents."]
+
+  if guesses.is_empty() {
+    return lines + ["There's nothing to suggest, as a suggestion has three exceptions at most."]
+  }
+
+  more = if guesses.size > 20 { ", and more qualify" } else { "" }
+  lines.push("Suggestion {@guess + 1} of {@listed().size}{more}")
+  for row, each in @listed() {
+    (count, cursor) = (each.exceptions.size, if row == @guess { ">" } else { "" })
+    lines.push(
+      "{cursor} {count} exception{if count == 1 { "" } else { "s" }} "
+        + "{each.documents} document{if each.documents == 1 { "" } else { "s" }} "
+        + "invoices of {days[each.days[0]]} to {days[each.days[each.days.size - 1]]}"
+    )
+  }
+
+  lines.append(guesses[@guess].exceptions.map(words => "Exception: {words}"))
+  lines.push("Date Paid Document")
+  for at, way in guesses[@guess].ways {
+    paper = @ledger.papers[at]
+    if way != :unpaid {
+      lines.push("{days[paper.day]} {cents_text(paid(paper, way))} {name(paper)}")
+    }
+  }
+
+  lines
+}
+
 fn name(paper: Paper) -> Text {
   "{if paper.is_credit { "Credit note" } else { "Invoice" }} {paper.reference}"
 }
@@ -286,7 +400,7 @@ fn Model.explanation_lines(self) -> List<Text> {
     "Document Date Amount Discount Paid",
   ]
 
-  for at, way in @solved().first[@work[@payment].page] {
+  for at, way in @chosen {
     if way == :unpaid { continue }
     paper = @ledger.papers[at]
     (amount, part) = (cents_text(paper.signed_cents()), cents_text(paid(paper, way)))
@@ -309,6 +423,10 @@ fn Model.preview_lines(self) -> List<Text> {
     lines.push("Other combinations fit too. Check that this is the one that was paid.")
   }
 
+  if @solved().is_cut_short {
+    lines.push("Other combinations may fit too. Check that this is the one that was paid.")
+  }
+
   lines + @explanation_lines()
 }
 
@@ -323,13 +441,20 @@ fn wording(text: Str) -> List<Text> {
   )
 }
 
+fn draw_key(edit rng: Rng, model: Model) -> Key {
+  key = draw_any_key(edit rng, model.place)
+  if key == :suggest and model.place == :narrowing and not model.can_guess() { :next } else { key }
+}
+
 // Undo is common, since a few marks at random leave no combination.
-fn draw_key(edit rng: Rng, place: Place) -> Key {
+fn draw_any_key(edit rng: Rng, place: Place) -> Key {
   if rng.below(3) == 0 { return one_of(edit rng, Key.all) }
   match place {
     :picking => one_of(edit rng, [Key.enter, :enter, :down, :up])
-    :narrowing => one_of(edit rng, Key.all[..] + [:undo, :undo, :next, :next, :right, :enter])
-    :previewing | :printed => :escape
+    :narrowing =>
+      one_of(edit rng, Key.all[..] + [:undo, :undo, :next, :next, :right, :enter, :suggest])
+    :guessing => one_of(edit rng, [Key.down, :down, :enter, :escape, :escape])
+    :previewing | :previewing_guess | :printed => :escape
   }
 }
 
@@ -342,10 +467,10 @@ fn play(seed: u32, scale: Scale, max_bytes: Size, count: Size) -> Set<Text> {
   untouched = Work { tags: ledger.papers.map(_ => Tag.untagged) }
   var model = Model { ledger, work: List.filled(ledger.payments.size, untouched) }
   var app = App.new(ledger_file.parse(ledger.file), max_bytes, "Acme")
-  var session = ui.Session.new((140, 20 + 2 * ledger.papers.size), view.theme)
+  var session = ui.Session.new((140, 70 + 2 * ledger.papers.size), view.theme)
   var summaries = Set<Text>()
   for typed in 0..count + 3 {
-    key = if typed < count { draw_key(edit rng, model.place) } else { Key.enter }
+    key = if typed < count { draw_key(edit rng, model) } else { Key.enter }
     session.send_keys(key.bytes)
     frame = session.render((edit provider) => with ui.View = edit provider { view.show(edit app) })
     screen = wording(frame.text())
@@ -357,6 +482,11 @@ fn play(seed: u32, scale: Scale, max_bytes: Size, count: Size) -> Set<Text> {
       summaries.add(model.summary())
     }
 
+    if model.place == :guessing {
+      if max_bytes < plenty and app.suggestions is :cut_short { model.guesses = none }
+      summaries.add(model.guess_lines()[2])
+    }
+
     expect session.has_quit() == (model.place == :printed)
     expect (app.to_print is not none) == (model.place == :printed)
     match model.place {
@@ -365,7 +495,8 @@ fn play(seed: u32, scale: Scale, max_bytes: Size, count: Size) -> Set<Text> {
         expect screen.has("> {days[payment.day]} {cents_text(payment.cents)} {payment.reference}")
       }
       :narrowing => expect screen == wording(model.list_lines().join("\n"))
-      :previewing => expect screen == wording(model.preview_lines().join("\n"))
+      :guessing => expect screen == wording(model.guess_lines().join("\n"))
+      :previewing | :previewing_guess => expect screen == wording(model.preview_lines().join("\n"))
       :printed => {
         expect wording(app.to_print else "") == wording(model.explanation_lines().join("\n"))
         break
@@ -377,16 +508,16 @@ fn play(seed: u32, scale: Scale, max_bytes: Size, count: Size) -> Set<Text> {
 }
 
 test "a session on a few documents agrees with the model" (seed: u32) {
-  _ = play(seed, :few, plenty, 40)
+  _ = play(seed, :few, plenty, 50)
 }
 
 test "so does one with little memory" (seed: u32, room: u8) {
-  _ = play(seed, :few, 2 * Int(room), 40)
+  _ = play(seed, :few, 2 * Int(room), 50)
 }
 
 test "so does one on dozens of documents" (seed: u32) {
   set_time_limit(120s)
-  _ = play(seed, :dozens, plenty, 12)
+  _ = play(seed, :dozens, plenty, 15)
 }
 
 // If the drawing stopped reaching one of these, the tests above would pass without trying it.
@@ -395,6 +526,7 @@ test "drawn sessions meet every kind of answer" {
   var seen = Set<Text>()
   for seed in 0..10 {
     seen.add_all(play(u32(seed), :few, 200, 40))
+    seen.add_all(play(u32(seed), :few, plenty, 80))
     seen.add_all(play(u32(seed), :dozens, plenty, 12))
   }
 
@@ -405,6 +537,9 @@ test "drawn sessions meet every kind of answer" {
     "Exactly one",
     "2 ",
     "More than",
+    "The search for suggestions was cut",
+    "There's nothing to suggest",
+    "Suggestion 2 of",
   ]
   expect starts.filter(start => not seen.any(summary => summary.starts_with(start))).is_empty()
 }
