@@ -5,7 +5,8 @@ import ./turns { Move, Phase, Turn }
 
 // For each total that the remaining turns can add up to, the best score that they can do it with.
 // It only covers the endings that have fewer than `known` exceptions, which keeps it small.
-pub type Endings { best: Map<Int, Score>, known: Size }
+// No ending at all adds up to less than `low` or more than `high`.
+pub type Endings { best: Map<Int, Score>, known: Size, low: Int = 0, high: Int = 0 }
 
 // This allows for a Map's index and spare room.
 const bytes_per_total = 80
@@ -15,6 +16,7 @@ const max_totals = 3_000_000
 
 // No ending that adds up to `owed` has a lower score than this.
 pub fn Endings.least_score(self, owed: Int) -> Score {
+  if owed < @low or owed > @high { return Score { exceptions: max_exceptions + 1 } }
   @best.get(owed) else Score { exceptions: @known }
 }
 
@@ -42,7 +44,10 @@ pub fn tabulate(plan: [Turn], max_bytes: Size) -> List<List<Endings>> {
 fn Endings.after(moves: [Move], next: [Endings], max_size: Int) -> Endings {
   var endings = Endings { best: Map(), known: max_exceptions + 1 }
   for move in moves {
-    endings.forget_from(move.score.exceptions + next[Int(move.phase)].known)
+    rest = next[Int(move.phase)]
+    endings.forget_from(move.score.exceptions + rest.known)
+    endings.low = min(endings.low, move.cents + rest.low)
+    endings.high = max(endings.high, move.cents + rest.high)
   }
 
   for move in moves {

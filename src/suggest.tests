@@ -221,3 +221,13 @@ test "millions of ties don't slow it down" {
   expect found.has_more
     and found.listed.all(it => it.score() == Score { exceptions: 3, documents: 42 })
 }
+
+test "two invoices are found among five dozen of one day" {
+  set_time_limit(120s)
+  var rng = random.new(1)
+  documents =
+    List.filled_by(60, at => invoice("I{at}", Money.units(1_000_000 + rng.below(9_000_000))))
+  found =
+    likeliest(Question.new(payment_on_20th(documents[7].amount + documents[40].amount), documents))
+  expect found.listed[0].documents == 2 and found.listed[0].uses[7] == :in_full
+}
