@@ -2,7 +2,7 @@
 import ./explanation
 import ./inquiry { Inquiry }
 import ./ledger { Ledger }
-import ./question { Mark, Question, earned_discount }
+import ./question { Mark, Question, earned_discount, explains }
 import ./suggest { Suggestions }
 
 pub type Screen = payments | documents | preview(Text) | suggestions | suggestion_preview(Text)
@@ -47,6 +47,16 @@ pub type App {
   // The preview is never left over from another combination, other marks or another payment.
   claim if @screen is :preview(text) {
     @inquiries.get(@payment) is some(inquiry) and inquiry.explain(@supplier) == text
+  }
+  // Nor are the suggestions, and their preview is of the one that's selected.
+  claim if @screen is :suggestions | :suggestion_preview(_) {
+    @inquiries.get(@payment) is some(inquiry) and @suggestions.are_right_for(inquiry.question)
+  }
+  claim if @screen is :suggestion_preview(text) {
+    @inquiries.get(@payment) is some(inquiry)
+      and @suggestions.combination(@suggestion) is some(uses)
+      and explains(inquiry.question, uses)
+      and explanation.write(inquiry.question, uses, @supplier) == text
   }
   claim every method except [confirm] { @to_print == old @to_print }
 
@@ -168,6 +178,7 @@ pub fn App.preview(edit self) {
 
 pub fn App.suggest(edit self) {
   proved require @screen is :documents
+  claim @screen is :suggestions and @suggestion == 0 and @document == old @document
 
   @suggestions = @inquiry().suggestions()
   @suggestion = 0
@@ -176,6 +187,7 @@ pub fn App.suggest(edit self) {
 
 pub fn App.select_suggestion(edit self, at: Size) {
   proved require @screen is :suggestions
+  claim identical(self, App { ..old self, suggestion: at })
 
   @suggestion = at
 }
@@ -183,6 +195,8 @@ pub fn App.select_suggestion(edit self, at: Size) {
 // Shows the explanation for the selected suggestion, if there is one.
 pub fn App.preview_suggestion(edit self) {
   proved require @screen is :suggestions
+  claim @suggestions == old @suggestions and @suggestion == old @suggestion
+  claim (@screen is :suggestion_preview(_)) == (@suggestions.combination(@suggestion) is not none)
 
   if @suggestions.combination(@suggestion) is some(uses) {
     @screen = :suggestion_preview(explanation.write(@inquiry().question, uses, @supplier))

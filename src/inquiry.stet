@@ -217,10 +217,21 @@ pub fn Inquiry.has_several(self) -> Bool {
     result == any other: List<Use> { explains(@question, other) and other != chosen }
   }
 
+  // That goes for a suggested combination too, which the arrows may not offer.
+  claim every chosen: List<Use> {
+    if explains(@question, chosen) and @outcome is :finished(_) {
+      result == any other: List<Use> { explains(@question, other) and other != chosen }
+    }
+  }
+
   @outcome is :finished(findings) and findings.combinations.size > 1
 }
 
-pub fn Inquiry.suggestions(self) -> Suggestions { suggest.suggest(@question, @max_bytes) }
+pub fn Inquiry.suggestions(self) -> Suggestions {
+  claim result.are_right_for(@question)
+
+  suggest.suggest(@question, @max_bytes)
+}
 
 // Moves through the offered combinations, going round from the last to the first.
 pub fn Inquiry.page(edit self, step: Int) {

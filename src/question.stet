@@ -107,3 +107,18 @@ pub fn share(document: Document, use: Use) -> Money {
     :left_out => 0
   }
 }
+
+pub fn Question.is_explained_by(self, uses: [Use]) -> Bool {
+  proved require uses.size == @items.size
+  claim result == explains(self, uses)
+
+  var total: Money = 0
+  for at, item in @items {
+    invariant total.units == cents_before(self, uses, at)
+
+    if not item.allowed_uses(@payment).has(uses[at]) { return false }
+    total += share(item.document, uses[at])
+  }
+
+  total == @payment.amount
+}

@@ -2,14 +2,19 @@
 //
 // It builds combinations a turn at a time, depth first, and drops each start that can no longer
 // make the shortlist.
-import ./endings
+import ./endings { Endings, allow_all }
 import ./question { Question, Use }
 import ./shortlist { Likeliest, Shortlist }
-import ./suggestion { Score, Suggestion }
-import ./turns { Phase }
+import ./suggestion { Rank, Score, Suggestion, qualifies, rank_of }
+import ./turns { Phase, Sums, Turn, can_end, is_undecided }
 
 // A search that was cut short lists nothing, since it may not have reached the likeliest.
 pub type Suggestions = found(Likeliest) | cut_short
+
+pub spec fn Suggestions.are_right_for(self, question: Question) -> Bool {
+  :found(likeliest) = self else return true
+  likeliest.is_right_for(question)
+}
 
 pub fn Suggestions.combination(self, at: Size) -> List<Use>? {
   :found(likeliest) = self else return none
@@ -27,11 +32,32 @@ const documents_per_step = 256
 // early in the arrows' order as the combination could come.
 data Start { uses: List<Use>, done: Size = 0, phase: Phase, owed: Int, score: Score = Score {} }
 
+// Says whether the start can be finished as a combination of this rank.
+spec fn Start.leads_to(self, plan: [Turn], rank: Rank) -> Bool {
+  rest = Sums {
+    cents: @owed,
+    exceptions: rank.exceptions - @score.exceptions,
+    documents: rank.documents - @score.documents,
+  }
+
+  can_end(plan, @done, @phase, rank.uses, rest)
+    and @uses.size == rank.uses.size
+    and every at in 0..@uses.size {
+      @uses[at] == rank.uses[at] or (@uses[at] == :in_full and is_undecided(plan, @done, at))
+    }
+}
+
+spec fn is_in_hand(plan: [Turn], best: Shortlist, starts: [Start], rank: Rank) -> Bool {
+  best.accounts_for(rank) or any start in starts { start.leads_to(plan, rank) }
+}
+
 pub fn suggest(
   question: Question,
   max_bytes: Size,
   max_steps: Size = default_max_steps,
 ) -> Suggestions {
+  claim result.are_right_for(question)
+
   table_bytes = Size.of(max_bytes - working_bytes(question.items.size)) else return :cut_short
   plan = turns.plan(question)
   tables = endings.tabulate(plan, table_bytes)
@@ -43,28 +69,85 @@ pub fn suggest(
 
   var best = Shortlist.new(), steps = 0
   while starts.pop() is some(start) {
+    invariant best.is_true_of(question) and every each in starts { each.uses.size == plan.size }
+    invariant every uses: List<Use> {
+      if qualifies(question, uses) { is_in_hand(plan, best, starts, rank_of(question, uses)) }
+    }
+
     steps += 1 + plan.size / documents_per_step
     if steps > max_steps { return :cut_short }
 
-    if start.done == plan.size {
+    if start.done < plan.size {
+      start.branch(plan, tables[start.done + 1], best, edit starts)
+    } else {
       steps += plan.size
-      if start.owed == 0 { best.add(Suggestion.of(question, start.uses)) }
-      continue
-    }
-
-    turn = plan[start.done]
-    var uses = copy start.uses
-    for move in reverse turn.moves[Int(start.phase)] {
-      uses[turn.at] = move.use
-      (owed, score) = (start.owed - move.cents, start.score.plus(move.score))
-      rest = tables[start.done + 1][Int(move.phase)].least_score(owed)
-      if best.has_room_for(score.plus(rest), uses) {
-        starts.push(Start { uses, done: start.done + 1, phase: move.phase, owed, score })
-      }
+      if question.is_explained_by(start.uses) { best.add(Suggestion.of(question, start.uses)) }
     }
   }
 
   :found(best.likeliest())
+}
+
+// Takes the next turn in each way that may still make the shortlist. The first in the arrows' order
+// is pushed last, since it's the one that wins a tie.
+fn Start.branch(self, plan: [Turn], next: [Endings], best: Shortlist, edit starts: List<Start>) {
+  proved require @done < plan.size
+    and allow_all(next, plan, @done + 1)
+    and best.has_width(@uses.size)
+  claim (old starts).is_prefix_of(starts)
+  claim every at in (old starts).size..starts.size { starts[at].uses.size == @uses.size }
+  claim every rank: Rank {
+    if rank.exceptions <= 3 and @leads_to(plan, rank) { is_in_hand(plan, best, starts, rank) }
+  }
+
+  turn = plan[@done]
+  moves = turn.moves[Int(@phase)]
+  var longer = Start { ..self, done: @done + 1 }
+  for tried, move in reverse moves {
+    invariant (old starts).is_prefix_of(starts)
+    invariant every at in (old starts).size..starts.size { starts[at].uses.size == @uses.size }
+    invariant longer.done == @done + 1 and longer.uses.size == @uses.size
+    invariant every at in 0..@uses.size { at == turn.at or longer.uses[at] == @uses[at] }
+    invariant every rank: Rank {
+      every each in tried..moves.size {
+        if rank.exceptions <= 3 and @leads_by(moves[each], plan, rank) {
+          is_in_hand(plan, best, starts, rank)
+        }
+      }
+    }
+
+    longer.uses[turn.at] = move.use
+    longer.phase = move.phase
+    longer.owed = @owed - move.cents
+    longer.score = @score.plus(move.score)
+    prove every rank: Rank {
+      if @leads_by(move, plan, rank) { longer.leads_to(plan, rank) }
+    }
+
+    if longer.is_hopeful(plan, next, best) { starts.push(longer) }
+  }
+}
+
+spec fn Start.leads_by(self, move: turns.Move, plan: [Turn], rank: Rank) -> Bool {
+  rest = Sums {
+    cents: @owed,
+    exceptions: rank.exceptions - @score.exceptions,
+    documents: rank.documents - @score.documents,
+  }
+
+  @leads_to(plan, rank)
+    and @done < plan.size
+    and rank.uses.get(plan[@done].at) == move.use
+    and can_end(plan, @done + 1, move.phase, rank.uses, rest.less(move))
+}
+
+fn Start.is_hopeful(self, plan: [Turn], tables: [Endings], best: Shortlist) -> Bool {
+  proved require allow_all(tables, plan, @done) and best.has_width(@uses.size)
+  claim result or every rank: Rank {
+    if rank.exceptions <= 3 and @leads_to(plan, rank) { best.accounts_for(rank) }
+  }
+
+  best.has_room_for(@score.plus(tables[Int(@phase)].least_score(@owed)), @uses)
 }
 
 // What the search needs besides its tables. Each turn has its moves, and may leave six starts

@@ -106,10 +106,9 @@ fn document_keys(edit app: App) {
   if ui.is_pressed(:char('n')) { app.next_in_doubt() }
   if ui.is_pressed(:char('u')) { app.undo() }
   if ui.is_pressed(:char('r')) { app.clear_marks() }
-  if ui.is_pressed(:char('s')) { app.suggest() }
   if ui.is_pressed(:left) { app.page(-1) }
   if ui.is_pressed(:right) { app.page(1) }
-  if ui.is_pressed(:enter) { app.preview() }
+  if ui.is_pressed(:enter) { app.preview() } else if ui.is_pressed(:char('s')) { app.suggest() }
   if ui.is_pressed(:escape) { app.go_back() }
 }
 
