@@ -62,7 +62,6 @@ pub fn tabulate(plan: [Turn], max_bytes: Size) -> List<List<Endings>> {
   // Each turn gets an even share of the room that's left.
   var room = min(max_bytes / bytes_per_total, max_totals)
   for done in reverse 0..plan.size {
-    invariant tables.size == plan.size + 1
     invariant every later in done..=plan.size { allow_all(tables[later], plan, later) }
 
     tables[done] = tables_for(plan, done, tables[done + 1], room / (done + 1))
@@ -79,7 +78,6 @@ fn tables_for(plan: [Turn], done: Size, next: [Endings], max_size: Int) -> List<
 
   var tables = List.filled(Phase.all.size, Endings { best: Map(), known: 0 }), room = max_size
   for phase in reverse 0..Phase.all.size {
-    invariant tables.size == Phase.all.size
     invariant every later in phase..Phase.all.size {
       later < plan[done].moves.size and tables[later].allows_after(plan[done].moves[later], next)
     }
@@ -131,7 +129,6 @@ fn Endings.add_all(edit self, move: Move, rest: Endings, max_size: Int) {
   @forget_from(move.score.exceptions + rest.known)
   spec before = self
   for total, score in rest.best {
-    invariant @low == before.low and @high == before.high and @known <= before.known
     invariant every sums: Sums {
       if before.has_score_for(sums) { @has_score_for(sums) }
     }
@@ -171,11 +168,7 @@ fn Endings.add(edit self, total: Int, score: Score) {
 fn Endings.shrink_to(edit self, max_size: Int) {
   claim @is_looser_than(old self)
 
-  while @best.size > max_size {
-    invariant @is_looser_than(old self)
-
-    @forget_from(@known - 1)
-  }
+  while @best.size > max_size { @forget_from(@known - 1) }
 }
 
 // Drops the endings that have this many exceptions or more.

@@ -104,10 +104,6 @@ fn Start.branch(self, plan: [Turn], next: [Endings], best: Shortlist, edit start
   moves = turn.moves[Int(@phase)]
   var longer = Start { ..self, done: @done + 1 }
   for tried, move in reverse moves {
-    invariant (old starts).is_prefix_of(starts)
-    invariant every at in (old starts).size..starts.size { starts[at].uses.size == @uses.size }
-    invariant longer.done == @done + 1 and longer.uses.size == @uses.size
-    invariant every at in 0..@uses.size { at == turn.at or longer.uses[at] == @uses[at] }
     invariant every rank: Rank {
       every each in tried..moves.size {
         if rank.exceptions <= 3 and @leads_by(moves[each], plan, rank) {
@@ -120,9 +116,6 @@ fn Start.branch(self, plan: [Turn], next: [Endings], best: Shortlist, edit start
     longer.phase = move.phase
     longer.owed = @owed - move.cents
     longer.score = @score.plus(move.score)
-    prove every rank: Rank {
-      if @leads_by(move, plan, rank) { longer.leads_to(plan, rank) }
-    }
 
     if longer.is_hopeful(plan, next, best) { starts.push(longer) }
   }

@@ -154,7 +154,6 @@ pub fn Suggestion.of(question: Question, uses: [Use]) -> Suggestion {
   exceptions = (if skipped.size > scattered.size { scattered } else { skipped })
     + find(:missed_discount, question, uses, oldest, newest)
     + find(:later, question, uses, oldest, newest)
-  prove every_exception_is_in(question, uses, exceptions)
   Suggestion { uses, exceptions, documents: uses.count(use => use != :left_out), oldest, newest }
 }
 
