@@ -32,6 +32,27 @@ fn save_ledger(max_cents: Int) -> Money {
   paid
 }
 
+// Saves the hardest kind of ledger whose suggestions have to be quick: eight credit notes, and 52
+// invoices of up to 100,000 that have earned their discounts, three to a day. The payment is for a
+// run of 36 of them.
+fn save_runs() -> Money {
+  var rng = random.new(7), paid: Money = 0
+  var text = "type,reference,date,amount,discount,discount_by\n"
+  for number in 0..52 {
+    cents = 100 + rng.below(9_999_900)
+    (amount, off, day) = (Money.units(cents), Money.units(cents / 50), 1 + number / 3)
+    text.add("invoice,D-{number},2026-03-{day.zero_pad(2)},{amount},{off},2026-03-20\n")
+    if 6 <= number < 42 { paid += amount - off }
+  }
+
+  for number in 0..8 {
+    text.add("credit note,C-{number},2026-03-1{number},{Money.units(1 + rng.below(1_000_000))},,\n")
+  }
+
+  io.save("ledger.csv", "{text}payment,BACS 7,2026-03-20,{paid},,\n")
+  paid
+}
+
 // Plays the program's output on `screen`, which is a terminal emulator, until that shows `text`.
 fn wait_for(terminal: net.Conn, edit screen: tui.Pane, text: Str) {
   while not screen.frame(0).text().contains(text) {
@@ -97,4 +118,14 @@ fn main() {
 
   _ = save_ledger(1_000_000_000_000)
   _ = play([("\r", "Not known (60)"), ("\r", "There's no combination to print")], "q")
+
+  // With all of those on one day, the search for suggestions has to give up too.
+  _ = play([("\r", "Not known (60)"), ("s", "The search for suggestions was cut short")], "q")
+
+  run = save_runs()
+  suggested = play(
+    [("\r", "Not known (60)"), ("s", "> 0 exceptions"), ("\r", "Other combinations may fit")],
+    "\r",
+  )
+  if sum_of_rows(suggested) != run { panic("its rows don't add up to {run}: {suggested}") }
 }
