@@ -54,7 +54,34 @@ A `currency` column is optional too. Any other columns are ignored.
 | ← → | Shows another combination in the last column |
 | `u`, `r` | Undoes a change to the marks, or clears them all |
 | Enter | Shows the explanation for that combination, and then prints it |
+| `s` | Suggests the likely combinations |
 | Esc, `q` | Goes back, or quits |
+
+## Suggestions
+
+With a few dozen documents, hundreds of combinations may fit by chance. But a real payment is
+usually a run of invoices with a few held back, or just two or three invoices. Press `s` to list the
+combinations that look like that, under your pins and exclusions. They come from all that fit, and
+have three exceptions at most. Each of these is one:
+
+- **A skipped invoice** is left out, isn't excluded, and is dated strictly between the combination's
+  oldest and newest invoices. If more are skipped than paid, the paid ones are counted instead, as
+  **scattered**.
+- **A missed discount** was earned, but the invoice is paid in full and isn't pinned with `f`.
+- **A later document** is dated after the payment, and isn't pinned.
+
+Fewest exceptions come first, then fewest documents, and then the order of ← →. At most 20 are
+listed. ↑ ↓ selects one, and its exceptions and documents are shown below the list, where PgUp and
+PgDn scroll them. Enter shows its explanation, and Enter again prints it. Esc goes back, and looking
+changes none of your marks.
+
+To try it, pick the first payment in examples/ledger.csv and press `s`. Two of its four combinations
+are suggested, each with three scattered invoices. The second payment has exactly one combination,
+which isn't suggested.
+
+**A suggestion is only a guess, and the true combination may not be suggested at all,** as when four
+scattered invoices were paid. If you know that an invoice was held back, exclude it, and it's no
+longer an exception.
 
 ## When the search is cut short
 
@@ -62,6 +89,11 @@ Five dozen documents of up to 20,000 each, or three dozen of up to 100,000, take
 With more or larger ones, the search may outgrow its tables. It then says so, lists every document
 as "Not known" and offers no combination. Pin or exclude some documents, or raise `--memory` from
 its 256 MB. The whole program can take two or three times that.
+
+`s` still works then, and its preview warns that other combinations may fit. It takes under a second
+for five dozen documents of up to 100,000, with up to eight credit notes and three invoices a day.
+On a harder file, such as one with four dozen invoices on one day, the search for suggestions may be
+cut short too, within about ten seconds. It then says so and lists nothing.
 
 ## What's proved
 
@@ -75,13 +107,25 @@ printed.
   takes a discount only if the payment met its deadline, and respects the pins and exclusions.
 - A finished search offers every combination that fits, once each. If more than 200 fit, it offers
   200 different ones.
-- The count is right, whether it's none, exactly one, some other number or more than 200. The preview
-  is told to warn just when another combination fits too.
+- The count is right, whether it's none, exactly one, some other number or more than 200. The
+  preview is told to warn just when another combination fits too.
 - A document that's classed "in every combination" is in all that fit, and at least one fits. One
-  that's "in some" is in one that fits and missing from another. One that's "in no combination" is in
-  none. That includes the combinations that aren't offered.
-- Every document is listed, and one that two fitting combinations disagree about is counted as in doubt.
+  that's "in some" is in one that fits and missing from another. One that's "in no combination" is
+  in none. That includes the combinations that aren't offered.
+- Every document is listed, and one that two fitting combinations disagree about is counted as in
+  doubt.
 - The documents and the count are classed "not known" if the search is cut short, and only then.
+
+**The suggestions,** unless their search says that it was cut short:
+
+- Each one fits, by the same rules as an offered combination, and has three exceptions at most. Its
+  list of exceptions, its number of documents and its two dates are right.
+- They're in order of exceptions, then of documents, and then of the oldest document on which two
+  differ: paid in full, discounted, left out. Nothing that qualifies is left off unless 20 come
+  before it, and more are said to qualify just when they do.
+- Those on the screen are for the current marks. Listing, selecting and previewing them changes no
+  mark, label or count, nor what undo does or the combination that the arrows show.
+- If the full search finished, their preview is told to warn just when another combination fits too.
 
 **The marks:**
 
@@ -95,11 +139,11 @@ printed.
 
 **The explanation:**
 
-- The preview's text is written from the combination that was chosen, and confirming it is the only
-  way that any text is set aside to print.
+- The preview's text is written from the combination or the suggestion that was chosen, and
+  confirming it is the only way that any text is set aside to print.
 - Its table has one row for each document in that combination, and none for any other. A row has the
-  document's reference, its amount, what was paid on it, and its discount just if that was taken. The
-  total is the payment.
+  document's reference, its amount, what was paid on it, and its discount just if that was taken.
+  The total is the payment.
 
 ## What's checked as it runs
 
@@ -111,6 +155,9 @@ on the screen.
 
 - That a search finishes when it has enough memory, and the order in which combinations are offered.
   The search is compared with trying everything, on up to 32 documents of up to 2,520 each.
+- That the search for suggestions finishes in good time. Its memory is estimated, and was measured
+  by hand. Its list is also compared with trying everything, on up to 24 documents.
+- The words for each exception, and the warning that other combinations may fit.
 - Reading the file, which includes rounding a percentage, and refusing a document that's listed
   twice, a second currency or discounts under another heading.
 - Which command each key gives, where the cursor and the arrows go, and the drawing of the screens.
@@ -118,5 +165,6 @@ on the screen.
   its wording, and that the text which was set aside is what reaches standard output.
 
 src/session.tests follows random ledgers of up to 60 documents, with percentages and deadlines, from
-the file's text through random keys. After each key it compares the list or the preview with a plain
-model, line by line, and at the end it compares the text to print.
+the file's text through random keys. After each key it compares the list, the suggestions or the
+preview with a plain model, line by line, and at the end it compares the text to print. On dozens of
+documents, it asks for suggestions only if at most 200 combinations fit.
