@@ -47,10 +47,13 @@ spec fn Start.leads_to(self, plan: [Turn], rank: Rank) -> Bool {
     }
 }
 
+// Says whether a combination of this rank has been dealt with, or will be.
 spec fn is_in_hand(plan: [Turn], best: Shortlist, starts: [Start], rank: Rank) -> Bool {
   best.accounts_for(rank) or any start in starts { start.leads_to(plan, rank) }
 }
 
+// The search is cut short if it needs more than `max_bytes` even with empty tables, or too many
+// steps.
 pub fn suggest(
   question: Question,
   max_bytes: Size,
@@ -121,6 +124,7 @@ fn Start.branch(self, plan: [Turn], next: [Endings], best: Shortlist, edit start
   }
 }
 
+// The same as `leads_to`, with this as the next move.
 spec fn Start.leads_by(self, move: turns.Move, plan: [Turn], rank: Rank) -> Bool {
   rest = Sums {
     cents: @owed,
