@@ -1,11 +1,13 @@
 # Notes
 
 ## Open questions about the spec
-None.
+- Should a file with no `currency` column be refused beside one that names a currency? For now it's
+  accepted, and its amounts are taken to be in that currency, since each file has its own headings.
+  A blank in a `currency` column still differs from a named currency, in any of the files.
 
 ## Rules that must always hold
 1. Every combination that I'm offered adds up to the payment, to the cent.
-2. No invoice or credit note is used twice in a combination.
+2. No invoice or credit note is used twice in a combination, even if two of my files list it.
 3. A discount is only taken if the payment met its deadline.
 4. What's labeled "in every combination" or "in none" really is.
 5. If the search is cut short, nothing is labeled certain or impossible.
@@ -15,15 +17,18 @@ None.
    labeled "in some" is in some and not in all.
 9. Pinning, excluding, undoing and resetting give the marks that I asked for. They leave the other
    marks, the documents and the payments alone.
-10. If a heading says "discount" and I have no `discount` column, I'm never given an answer that
-    ignores it. An empty `discount_by` column alone is fine.
-11. Amounts that my file's `currency` column puts in different currencies are never added up or
-    matched.
+10. If a heading says "discount" and that file has no `discount` column, I'm never given an answer
+    that ignores it. An empty `discount_by` column alone is fine.
+11. Amounts that my files' `currency` columns put in different currencies are never added up or
+    matched, whether they're in one file or in two.
 12. The suggestions really are the likeliest. Nothing that qualifies is left off unless 20 come
     before it, or I'm told that the search for suggestions was cut short.
 13. A suggestion is only a guess. Looking at one changes no mark, label or count, nor what undo does
     or the combination that the arrows show.
 14. Every rule about an offered or printed combination holds for a suggested one too.
+15. No file that I name is passed over. If one can't be used, I'm told, and I get no answer from the
+    rest.
+16. With one file, every answer and message about it is as it was before several could be named.
 
 ## Other rules that a user would notice
 - An earned discount needn't have been taken, so the invoice is tried both in full and less its
@@ -34,19 +39,24 @@ None.
   up. One that rounds to nothing is no discount.
 - A discount without a % sign is an amount, even 2 or 0.02. Only an invoice can have a discount, and
   it's less than the invoice.
-- The first bad row stops the file from loading, with its line number and exit code 1.
-- Two invoices, or two credit notes, can't share a reference. Case, invisible characters, full-width
-  letters, the kind of hyphen and the kind or length of a space make no difference to that, or to a
-  heading, a type or a currency. INV-1, INV 1 and INV-01 are different documents.
+- The first bad row stops the program, with its line number and exit code 1. Files are read in the
+  order in which they're named, and if there are several, the message names the first bad one.
+- If two files clash, over a document, a currency or the total, the one named later is the bad one.
+- A payment that's listed twice, in one file or in two, is shown twice.
+- Two invoices, or two credit notes, can't share a reference, even in different files. Case,
+  invisible characters, full-width letters, the kind of hyphen and the kind or length of a space
+  make no difference to that, or to a heading, a type or a currency. INV-1, INV 1 and INV-01 are
+  different documents.
 - An amount has a decimal point and two places at most, and may have commas between thousands,
   though not after a leading zero, as in 0,500. 1,250 is never 1.25, even between semicolons.
 - An amount or a percentage that has a letter in it, such as 1e1%, is refused.
-- An amount can't be zero. Credit notes, and payments, may be all negative or all positive, but not
-  mixed.
-- A file's amounts can total 10,000,000,000,000,000 at most, so that the sums are exact.
+- An amount can't be zero. Within each file, credit notes, and payments, may be all negative or all
+  positive, but not mixed.
+- The amounts in all the files can total 10,000,000,000,000,000 at most, so that the sums are exact.
 - Only a column headed `currency` is read as one. "Currency code" is ignored like any other.
-- The file's separator may be a comma, a semicolon, a tab or a bar.
-- Documents and payments are listed oldest first.
+- Each file's separator may be a comma, a semicolon, a tab or a bar.
+- Documents and payments are listed oldest first. Those of one day go in the order in which their
+  files were named, and then in the order of their rows.
 - A reference is never cut short on the screen. If it's too long for its column, the row's figures
   move down a line. On 80 columns, the figures fit if the amounts are below ten million.
 - At most 200 combinations are offered. The oldest document on which two differ puts them in order:
@@ -55,7 +65,7 @@ None.
 - Any offered combination can be printed. If others fit too, the preview warns of that.
 - Each payment is explained by itself, so one invoice can be "in every combination" for two of them.
   Each keeps its own marks until the program ends. Nothing is saved, so take settled documents out
-  of the file before you explain the next payment.
+  of the files before you explain the next payment.
 - A combination qualifies as a suggestion if it fits under the current marks and has three exceptions
   at most, whether or not the arrows offer it. Each of these is one exception:
   - An invoice that's left out, isn't excluded, and is dated strictly between the combination's
