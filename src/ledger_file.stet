@@ -1,5 +1,5 @@
-// Reads a ledger from CSV. A row that's in any doubt is refused, since a misread amount would make
-// the search confidently wrong.
+// Reads a ledger from one CSV file or more. A row that's in any doubt is refused, since a misread
+// amount would make the search confidently wrong.
 import csv
 import printf
 import time { Date }
@@ -40,6 +40,7 @@ pub type Error =
   | unread_discounts(heading: Text)
   | bad_row(line: Int, problem: Problem)
   | mixed_currencies(line: Int, found: Text, first: Text)
+  | currency_of_another_file(line: Int, found: Text, earlier: Text)
   | no_documents
   | no_payments
 
@@ -54,6 +55,9 @@ pub fn Error.message(self) -> Text {
     :mixed_currencies(line, found, first) => "line {line}: the currency is {currency_text(found)}, "
       + "but it's {currency_text(first)} on the first document or payment. A file can have only "
       + "one currency"
+    :currency_of_another_file(line, found, earlier) =>
+      "line {line}: the currency is {currency_text(found)}, but it's {currency_text(earlier)} in "
+        + "an earlier file. The files can have only one currency between them"
     :no_documents => "there are no invoices or credit notes"
     :no_payments => "there are no payments"
   }
@@ -73,28 +77,39 @@ table row_type(word: Str) -> RowType? {
 }
 
 // The rows so far, and what's needed to check the next against them.
-type Rows {
+pub type Rows {
   ledger: Ledger = Ledger { documents: [], payments: [] },
   references: Set<(Kind, Text)> = Set(),
-  is_negative: Map<RowType, Bool> = Map(),
   total: Money = 0,
-  first_currency: Text? = none,
+  currency: Text? = none,
+  file: FileStyle = FileStyle {},
 }
 
-// Returns the documents and the payments, each oldest first.
-pub fn parse(text: Str) -> Ledger {
-  var rows = read_rows(text) catch csv.ParseError(reason) { fail Error.not_csv(reason) }
-  if rows.ledger.documents.is_empty() { fail Error.no_documents }
-  if rows.ledger.payments.is_empty() { fail Error.no_payments }
+// What the rows of the file that's being read have kept to so far.
+type FileStyle { is_negative: Map<RowType, Bool> = Map(), first_currency: Text? = none }
 
-  rows.ledger.documents.sort_by(document => document.date)
-  rows.ledger.payments.sort_by(payment => payment.date)
-  rows.ledger
+pub fn Rows.new() -> Rows { Rows {} }
+
+// If the file is refused, some of its rows may have been added.
+pub fn Rows.add_file(edit self, text: Str) {
+  @file = FileStyle {}
+  @read_rows(text) catch csv.ParseError(reason) { fail Error.not_csv(reason) }
+}
+
+// Returns the documents and the payments, each oldest first, and then in the order they were read.
+pub fn Rows.into_ledger(take self) -> Ledger {
+  var ledger = take @ledger
+  if ledger.documents.is_empty() { fail Error.no_documents }
+  if ledger.payments.is_empty() { fail Error.no_payments }
+
+  ledger.documents.sort_by(document => document.date)
+  ledger.payments.sort_by(payment => payment.date)
+  ledger
 }
 
 // `csv.named_reader` would refuse a file in which two of the ignored columns have the same name.
-fn read_rows(text: Str) -> Rows {
-  var reader = csv.reader(text, csv.guess_separator(text)), rows = Rows {}
+fn Rows.read_rows(edit self, text: Str) {
+  var reader = csv.reader(text, csv.guess_separator(text))
   names = column_names(if reader.next() { reader.row } else { [] })
   while reader.next() {
     if reader.row.size != names.size {
@@ -106,10 +121,8 @@ fn read_rows(text: Str) -> Rows {
 
     var row = Map<Text, Text>()
     for at, name in names { row[name] = reader.row[at] }
-    rows.add(row, reader.line) catch Problem(problem) { fail Error.bad_row(reader.line, problem) }
+    @add(row, reader.line) catch Problem(problem) { fail Error.bad_row(reader.line, problem) }
   }
-
-  rows
 }
 
 fn column_names(headings: [Text]) -> List<Text> {
@@ -152,7 +165,8 @@ fn Rows.add(edit self, row: Map<Text, Text>, line: Int) {
   type_of_row = row_type(as_read(cell(row, "type"))) else fail Problem.bad_type
 
   // This comes before the amount, since another currency's may be written or signed differently.
-  @check_currency(cell(row, "currency"), line)
+  // A file without the column says nothing about its currency, so it can go with any other.
+  if row.has("currency") { @check_currency(cell(row, "currency"), line) }
 
   reference = cell(row, "reference")
   if as_read(reference).is_empty() { fail Problem.no_reference }
@@ -174,12 +188,17 @@ fn Rows.add(edit self, row: Map<Text, Text>, line: Int) {
 
 // A blank differs from a named currency, since exports often leave the home currency blank.
 fn Rows.check_currency(edit self, currency: Str, line: Int) {
-  if @first_currency is not some(first) {
-    @first_currency = currency
-  } else if currency != first and as_name(currency) != as_name(first) {
-    fail Error.mixed_currencies(line, currency, first)
+  if @file.first_currency is some(first) {
+    if not is_same_currency(currency, first) { fail Error.mixed_currencies(line, currency, first) }
+  } else if @currency is some(earlier) and not is_same_currency(currency, earlier) {
+    fail Error.currency_of_another_file(line, currency, earlier)
+  } else {
+    @file.first_currency = currency
+    @currency = currency
   }
 }
+
+fn is_same_currency(one: Str, other: Str) -> Bool { one == other or as_name(one) == as_name(other) }
 
 // Returns the amount without its sign. Some statements show credit notes and payments as negative,
 // and some don't, so either will do if the file keeps to it.
@@ -190,7 +209,7 @@ fn Rows.take_amount(edit self, type_of_row: RowType, text: Str) -> Money {
 
   is_negative = written < 0
   if is_negative and type_of_row == :document(:invoice) { fail Problem.negative_invoice }
-  if @is_negative.get_or_insert(type_of_row, is_negative) != is_negative {
+  if @file.is_negative.get_or_insert(type_of_row, is_negative) != is_negative {
     fail Problem.mixed_signs
   }
 

@@ -1,9 +1,12 @@
 import random { Rng }
 import unicode
 import ./drawn { days, one_of }
+import ./samples { parse_files }
 
 const header = "type,reference,date,amount,discount,discount_by\n"
 const a_payment = "payment,P,2026-03-10,5,,\n"
+
+fn parse(text: Str) -> Ledger { parse_files([text]) }
 
 fn with_rows(rows: Str) -> Ledger { parse("{header}{rows}\n{a_payment}") }
 
@@ -370,4 +373,72 @@ test "every short number is read as its plain digits, or else refused" {
       expect (text, amount, off, percent_off) is (_, none, none, none)
     }
   }
+}
+
+test "each file has its own signs, and has to keep to them" {
+  negative = "{header}credit,C,2026-03-01,-1,,\npayment,Q,2026-03-11,-2,,\n"
+  positive = "{header}credit,D,2026-03-02,3,,\n{a_payment}"
+  read = parse_files(each([negative, positive], [positive, negative]))
+  expect read.documents.map(it => "{it.reference} {it.signed_amount()}") == ["C -1.00", "D -3.00"]
+  expect read.payments.map(it => "{it.reference} {it.amount}") == ["P 5.00", "Q 2.00"]
+
+  reversal = each("credit,E,2026-03-03,-4,,", "payment,R,2026-03-12,-4,,")
+  expect parse_files([negative, positive + reversal]) fails :bad_row(4, :mixed_signs)
+}
+
+test "a file may have only its headings, whatever its separator is" {
+  empty = header.trim().replace(",", each(",", ";", "\t", "|")) + each("", "\n", "\r\n\r\n")
+  full = "{header}invoice,A,2026-03-01,5,,\n{a_payment}"
+  expect parse_files([empty, full, empty]) == parse(full)
+}
+
+test "a document is refused if any earlier file has it" {
+  first = "{header}{a_payment}invoice,INV-1,2026-03-01,2.50,,"
+  again =
+    "{header}invoice,{each("INV-1", "inv\u{2011}1")},{each("2026-03-01,2.50", "2026-03-02,9")},,"
+  expect parse_files([first, header, again]) fails :bad_row(2, :repeated_reference)
+
+  // An invoice and a credit note may share a number.
+  expect parse_files([first, again.replace("invoice", "credit")]).documents.size == 2
+}
+
+test "the limit on the total is for all of the files" {
+  first = "{header}{a_payment}invoice,A,2026-03-01,5000000000000000,,"
+  second = "{header}invoice,B,2026-03-01,4999999999999995"
+  expect parse_files([first, "{second}.00,,"]).documents.size == 2
+  expect parse_files([first, "{second}.01,,"]) fails :bad_row(2, :too_large)
+}
+
+test "one file's discount column doesn't excuse another's unread discounts" {
+  unread = "type,reference,date,amount,Discount %\ninvoice,A,2026-03-01,5,2"
+  expect parse_files([header + a_payment, unread]) fails :unread_discounts("Discount %")
+}
+
+// A file with one invoice and one payment. It has no currency column if `currency` is none.
+fn file_in(currency: Str?, reference: Str) -> Text {
+  (heading, value) = (if currency is none { "note" } else { "currency" }, currency else "EUR")
+  """
+    type,reference,date,amount,{heading}
+    invoice,{reference},2026-03-01,5,{value}
+    payment,{reference},2026-03-10,5,{value}
+    """
+}
+
+test "files load just if those that have a currency column agree" {
+  choices: List<Str?> = [none, "", "GBP", "gbp", "EUR"]
+  (first, second, third) = (each(choices), each(choices), each(choices))
+  files: List<Text> = [file_in(first, "A"), file_in(second, "B"), file_in(third, "C")]
+  stated = [first, second, third].filter_map(currency => currency?.upper_ascii())
+  if stated.first_where(currency => currency != stated[0]) is some(odd) {
+    expect parse_files(files) fails :currency_of_another_file(2, found, earlier)
+      and found.upper_ascii() == odd
+      and earlier.upper_ascii() == stated[0]
+  } else {
+    expect parse_files(files).documents.size == 3
+  }
+}
+
+test "a later file has to keep to its currency too" {
+  mixed = "{file_in("gbp", "B")}\ncredit,C,2026-03-01,5,EUR"
+  expect parse_files([file_in("GBP", "A"), mixed]) fails :mixed_currencies(4, "EUR", "gbp")
 }

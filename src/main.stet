@@ -44,7 +44,11 @@ fn run_on_screen(edit app: App) -> ui.Ending {
   ending
 }
 
-fn load(path: Path) -> Ledger { ledger_file.parse(io.read_text(path)) }
+fn load(path: Path) -> Ledger {
+  var rows = ledger_file.Rows.new()
+  rows.add_file(io.read_text(path))
+  rows.into_ledger()
+}
 
 fn print(text: Str) -> u8 {
   io.write_stdout(text) catch e {

@@ -1,6 +1,7 @@
 // Short ways to write documents and payments in tests. Every date is a day of March 2026.
 import time { Date }
-import ./ledger { Discount, Document, Money, Payment }
+import ./ledger { Discount, Document, Ledger, Money, Payment }
+import ./ledger_file { Rows }
 
 pub fn march(day: Int) -> Date { Date.of(2026, 3, day) else panic("March has no day {day}") }
 
@@ -31,4 +32,11 @@ pub fn on_day(day: Int, document: Document) -> Document {
 // Invoices A, B, C and so on, a day apart from the 1st.
 pub fn daily_invoices(amounts: [Money]) -> List<Document> {
   List.filled_by(amounts.size, at => on_day(at + 1, invoice("{Char(u8('A' + at))}", amounts[at])))
+}
+
+// Reads a ledger from the text of each of its files.
+pub fn parse_files(files: [Text]) -> Ledger {
+  var rows = Rows.new()
+  for text in files { rows.add_file(text) }
+  rows.into_ledger()
 }

@@ -4,7 +4,7 @@ import random { Rng }
 import extra/term_ui as ui
 import ./app { App }
 import ./drawn { Drawn, Paper, Remittance, Scale, cents_text, days, one_of }
-import ./ledger_file
+import ./samples { parse_files }
 import ./view
 
 type Way = whole | less_discount | unpaid
@@ -466,7 +466,7 @@ fn play(seed: u32, scale: Scale, max_bytes: Size, count: Size) -> Set<Text> {
   ledger = drawn.draw(edit rng, scale)
   untouched = Work { tags: ledger.papers.map(_ => Tag.untagged) }
   var model = Model { ledger, work: List.filled(ledger.payments.size, untouched) }
-  var app = App.new(ledger_file.parse(ledger.file), max_bytes, "Acme")
+  var app = App.new(parse_files([ledger.file]), max_bytes, "Acme")
   var session = ui.Session.new((140, 70 + 2 * ledger.papers.size), view.theme)
   var summaries = Set<Text>()
   for typed in 0..count + 3 {
