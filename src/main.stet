@@ -1,4 +1,4 @@
-// covered FILE
+// covered FILE...
 //
 // Loads a supplier's ledger, and helps a clerk find what a payment covered.
 import cli
@@ -12,18 +12,20 @@ import ./ledger { Ledger }
 import ./ledger_file
 import ./view
 
-// Finds which open invoices and credit notes add up to a payment. FILE is CSV, with the columns
-// type, reference, date and amount, and optionally discount, discount_by and currency.
+// Finds which open invoices and credit notes add up to a payment. Name one file or several, to work
+// on all of their documents and payments together. Each FILE is CSV, with the columns type,
+// reference, date and amount, and optionally discount, discount_by and currency.
 data Options {
-  file: cli.File,
+  files: Files,
   supplier: Text?,          // address the explanation to this name
   memory: Megabytes = 256,  // cut a search short once its tables pass this size
 }
 
 Options is cli.Cli {
-  file as "FILE", supplier as "--supplier NAME", memory as "--memory MB"
+  files as "FILE", supplier as "--supplier NAME", memory as "--memory MB"
 }
 
+type Files = List<cli.File> where it.size > 0
 type Megabytes = Int where 1 <= it <= 1 << 30
 
 // How long the program has to finish after a signal such as SIGTERM.
@@ -44,9 +46,23 @@ fn run_on_screen(edit app: App) -> ui.Ending {
   ending
 }
 
-fn load(path: Path) -> Ledger {
+// One of several files can't be used. The message names it as it was typed.
+type BadFile { message: Text }
+
+fn load(files: [cli.File]) -> Ledger {
   var rows = ledger_file.Rows.new()
-  rows.add_file(io.read_text(path))
+  for file in files {
+    rows.add_file(io.read_text(file.path())) catch e {
+      if files.size == 1 { fail e }
+      message = match e {
+        io.Error(reason) => reason.unquoted()
+        ledger_file.Error(reason) => "{file.text()}: {reason.message()}"
+      }
+
+      fail BadFile { message }
+    }
+  }
+
   rows.into_ledger()
 }
 
@@ -60,10 +76,11 @@ fn print(text: Str) -> u8 {
 
 fn main() -> u8 {
   options = cli.read<Options>("covered") catch e { return cli.report(e) }
-  loaded = load(options.file.path()) catch e {
+  loaded = load(options.files) catch e {
     return match e {
       io.Error(reason) => io.report(1, "covered: {reason}")
       ledger_file.Error(reason) => io.report(1, "covered: {system.unquoted_line(reason.message())}")
+      BadFile(bad) => io.report(1, "covered: {system.unquoted_line(bad.message)}")
     }
   }
 

@@ -142,9 +142,14 @@ fn run_on(file: Str) -> u8 {
   main()
 }
 
-// Returns the list for the file's first payment, with its runs of spaces made single.
+// Returns the list for the file's first payment.
 fn list_for(file: Str) -> Text {
   expect run_on(file) == 0 and Log.lines.is_empty()
+  last_screen()
+}
+
+// What was on the screen when the program ended, with its runs of spaces made single.
+fn last_screen() -> Text {
   var pane = tui.Pane.new(80, 24, 0)
   _ = pane.push(Stdout.out.cut_bytes("\x1b[?1049l").0)
   pane.frame(0).text().lines().map(line => line.words().list().join(" ")).join("\n")
@@ -262,4 +267,195 @@ test "two currency columns are refused" {
 test "a percentage with a letter in it is refused" {
   expect refusal_of(discount_file("Discount,Discount by", each("1e1%", "2E0%", "20e-1%")))
     == "covered: line 2: the discount has to be written like 2% or 12.50, and be below the amount"
+}
+
+const plain_headings = "type,reference,date,amount\n"
+
+const invoices_text = """
+  type,reference,date,amount,discount,discount_by
+  invoice,A,2026-03-01,100,,
+  invoice,B,2026-03-02,200,2%,2026-03-20
+  """
+
+const three_files = "invoices.csv credits.csv payments.csv"
+
+fn save(name: Str, text: Str) { Fs.files[name] = copy text.bytes }
+
+fn save_three_files() {
+  save("invoices.csv", invoices_text)
+  save("credits.csv", "{plain_headings}credit note,N,2026-03-03,50")
+  save("payments.csv", "{plain_headings}payment,P,2026-03-20,246")
+}
+
+// Types the keys, and then quits if they haven't ended the program. Returns the exit code.
+fn run_with(arguments: Str, keys: Str) -> u8 {
+  run_as_written()
+  Env.arguments = arguments.words().map(word => "{word}")
+  Stdin.after(1s, keys)
+  Stdin.after(2s, "q")
+  main()
+}
+
+fn screen_after(arguments: Str, keys: Str) -> Text {
+  expect run_with(arguments, keys) == 0 and Log.lines.is_empty()
+  last_screen()
+}
+
+// Returns the explanation for the first payment's first combination.
+fn printed_for(arguments: Str) -> Text {
+  expect run_with(arguments, "\r\r\r") == 0 and Log.lines.is_empty()
+  Stdout.out.cut_bytes("\x1b[?1049l").1?.utf8() else panic("the screen wasn't left")
+}
+
+// Returns the message that the files are refused with, which has to be all that's printed.
+fn refusal_for(arguments: Str) -> Text {
+  expect run_with(arguments, "\r\r\r") == 1 and Stdout.out.is_empty() and Log.lines.size == 1
+  Log.lines[0]
+}
+
+const from_three_files = """
+  Our payment P of 246.00 on 2026-03-20 covered:
+
+  Document       Date        Amount  Discount    Paid
+  Invoice A      2026-03-01  100.00            100.00
+  Invoice B      2026-03-02  200.00     -4.00  196.00
+  Credit note N  2026-03-03  -50.00            -50.00
+  Total                                        246.00
+
+  Early payment discounts were taken within their terms:
+    B: 4.00 off if paid by 2026-03-20
+
+  Please apply the payment to these documents on our account.
+
+  """
+
+test "the documents of all the files are counted and searched together" {
+  save_three_files()
+  (keys, line) = each(
+    ("", "Open: 2 invoices (1 with discount terms) and 1 credit note."),
+    ("\r", "Exactly one combination fits."),
+  )
+  expect screen_after(three_files, keys).lines().has(line)
+}
+
+test "the same is printed with the files in reverse, or beside one that has only its headings" {
+  save_three_files()
+  save("headings.csv", plain_headings)
+  arguments =
+    each(three_files, "payments.csv credits.csv invoices.csv", "{three_files} headings.csv")
+  expect printed_for(arguments) == from_three_files
+}
+
+test "options may come between the files" {
+  save_three_files()
+  expect printed_for("invoices.csv --supplier Acme credits.csv --memory 16 payments.csv")
+    == "To: Acme\n\n{from_three_files}"
+}
+
+test "each file has its own columns, separator and signs" {
+  save_three_files()
+  save("credits.csv", "amount;date;reference;type\n-50;2026-03-03;N;credit note")
+  save("more.csv", "{plain_headings}credit note,K,2026-03-04,7")
+  if each(true, false) {
+    expect printed_for("{three_files} more.csv") == from_three_files
+  } else {
+    list = screen_after("{three_files} more.csv", "\r")
+    expect list.contains("In no combination (1)\nnone K 2026-03-04 -7.00\n")
+  }
+}
+
+// Saves two files whose days overlap. For either order of their names, returns that, the order of
+// the payments and of the invoices, and the keys that pick payment P.
+fn save_tied_files() -> (Str, Str, List<Str>, Str) {
+  save("a.csv", "{plain_headings}invoice,X,2026-03-02,100\npayment,P,2026-03-20,100")
+  save(
+    "b.csv",
+    "{plain_headings}invoice,Y,2026-03-02,100\ninvoice,W,2026-03-01,100\npayment,Q,2026-03-20,200",
+  )
+  if each(true, false) { return ("a.csv b.csv", "P Q", ["W", "X", "Y"], "\r") }
+  ("b.csv a.csv", "Q P", ["W", "Y", "X"], "\x1b[B\r")
+}
+
+test "payments of one day go in the order of their files" {
+  (arguments, payments, _, _) = save_tied_files()
+  rows = screen_after(arguments, "").lines().filter(line => line.contains("2026-03-20"))
+  expect rows.map(row => row.last_bytes(1)).join(" ") == payments
+}
+
+test "so do the documents, and the arrows follow them" {
+  (arguments, _, invoices, pick) = save_tied_files()
+  page = each(0..3)
+  list = screen_after(arguments, pick + "\x1b[C".repeat(page))
+  rows = list.lines().filter_map(line => line.trim_prefix("> ").strip_prefix("some "))
+  expect list.contains("3 combinations fit.") and rows.map(row => row.first_bytes(1)) == invoices
+  expect rows.filter(row => row.ends_with("100.00 100.00")) == [rows[page]]
+}
+
+test "the suggestions follow them too" {
+  (arguments, _, invoices, pick) = save_tied_files()
+  at = each(0..3)
+  screen = screen_after(arguments, "{pick}s" + "\x1b[B".repeat(at))
+  expect screen.contains("Suggestion {at + 1} of 3\n")
+  expect screen.contains("100.00 Invoice {invoices[at]}\n")
+}
+
+test "between them, the files need a payment and a document" {
+  save_three_files()
+  save("headings.csv", plain_headings)
+  (arguments, message) = each(
+    ("invoices.csv credits.csv", "there are no payments"),
+    ("payments.csv headings.csv", "there are no invoices or credit notes"),
+  )
+  expect refusal_for(arguments) == "covered: {message}"
+}
+
+test "the first bad file is named, with its own line" {
+  save_three_files()
+  save("invoices.csv", invoices_text.replace(",200,", ",2x0,"))
+  save("payments.csv", "{plain_headings}payment,P,2026-02-30,246")
+  bad_amount = "invoices.csv: line 3: the amount has to be written like 1234.50 or 1,234.50"
+  bad_date = "payments.csv: line 2: the date has to be a real one, written like 2026-03-31"
+  (arguments, message) = each(
+    ("credits.csv invoices.csv payments.csv", bad_amount),
+    ("payments.csv invoices.csv credits.csv", bad_date),
+    ("invoices.csv missing.csv", bad_amount),
+    ("missing.csv invoices.csv", "missing.csv: no such file or folder"),
+  )
+  expect refusal_for(arguments) == "covered: {message}"
+}
+
+test "a file that can't be used is named as it was typed, though the rest would give an answer" {
+  save_three_files()
+  name = each("more.csv", `März\"3".csv`)
+  (contents, reason): (List<u8>?, Str) = each(
+    (none, "no such file or folder"),
+    ([], `the first line has to name a column "type"`),
+    ([0xff], "it isn't UTF-8 text"),
+    (copy "{plain_headings}\"".bytes, "a quote isn't closed, on line 2"),
+  )
+  if contents is some(bytes) { Fs.files[name] = bytes }
+  expect refusal_for(each("{three_files} {name}", "{name} {three_files}"))
+    == "covered: {name}: {reason}"
+}
+
+test "a file of documents that's named twice is refused" {
+  save_three_files()
+  expect refusal_for("{three_files} credits.csv")
+    == "covered: credits.csv: line 2: that document is already listed, and mustn't be counted twice"
+}
+
+test "a file in another currency is refused, with its line and both values" {
+  save("a.csv", "type,reference,date,amount,currency\ninvoice,A,2026-03-01,5,GBP")
+  save("b.csv", "type,reference,date,amount,currency\npayment,P,2026-03-20,5,EUR")
+  expect refusal_for("a.csv b.csv")
+    == `covered: b.csv: line 2: the currency is "EUR", but it's "GBP" in an earlier file. `
+      + "The files can have only one currency between them"
+}
+
+test "a single file that's missing is still named in quotes" {
+  expect refusal_for("missing.csv") == `covered: "missing.csv": no such file or folder`
+}
+
+test "naming no file is a usage error" {
+  expect run_with(each("", "--supplier Acme"), "") == 2 and Stdout.out.is_empty()
 }
