@@ -1,5 +1,5 @@
-// Draws ledgers at random, and writes them as a clerk's file might be. The tests check the program
-// against what's here, so this uses none of the program's code.
+// Draws ledgers at random, and writes them as a clerk's files might be. The tests check the
+// program against what's here, so this uses none of the program's code.
 import random { Rng }
 
 // A day is a position in this list. There are few, so that deadlines often fall on a payment's day.
@@ -21,8 +21,8 @@ pub data Paper {
 
 pub data Remittance { reference: Text, day: Size, cents: Int }
 
-// The lists are oldest first, and the file's rows are in any order.
-pub data Drawn { papers: List<Paper>, payments: List<Remittance>, file: Text }
+// The lists are oldest first, then by file and then by row. A file's rows are in any order.
+pub data Drawn { papers: List<Paper>, payments: List<Remittance>, files: List<Text> }
 
 // `few` is up to eight documents of any size. `dozens` is up to 60, priced in multiples of one
 // amount, so that a plain model can keep all of their sums.
@@ -72,11 +72,20 @@ pub fn draw(edit rng: Rng, scale: Scale) -> Drawn {
   }
 
   payments = List.filled_by(1 + rng.below(3), at => draw_payment(edit rng, at, papers))
+  count = one_of(edit rng, [1, 1, 2, 3, 5])
+  (paper_piles, payment_piles) = (deal(edit rng, papers, count), deal(edit rng, payments, count))
   Drawn {
-    file: file_text(edit rng, papers, payments),
-    papers: papers.sorted_by(paper => paper.day),
-    payments: payments.sorted_by(payment => payment.day),
+    files: List.filled_by(count, at => file_text(edit rng, paper_piles[at], payment_piles[at])),
+    papers: paper_piles.flat_map(pile => pile).sorted_by(paper => paper.day),
+    payments: payment_piles.flat_map(pile => pile).sorted_by(payment => payment.day),
   }
+}
+
+// Deals the rows out among `count` files, some of which may get none.
+fn deal<T: Copy>(edit rng: Rng, rows: [T], count: Size) -> List<List<T>> {
+  var piles = List.filled(count, List<T>())
+  for row in rows { piles[rng.below(count)].push(row) }
+  piles
 }
 
 fn draw_paper(edit rng: Rng, number: Int, cents: Int, terms: Terms) -> Paper {

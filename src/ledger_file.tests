@@ -168,7 +168,7 @@ test "no amount or discount causes a panic" (amount: Text, discount: Text) {
 test "a drawn file is read as it was meant" (seed: u32, scale: drawn.Scale) {
   var rng = random.new(seed)
   meant = drawn.draw(edit rng, scale)
-  read = parse(meant.file)
+  read = parse_files(meant.files)
   expect read.payments.map(each => "{each.reference} {each.date} {each.amount.units}")
     == meant.payments.map(each => "{each.reference} {days[each.day]} {each.cents}")
   expect read.documents.size == meant.papers.size

@@ -1,4 +1,4 @@
-// Follows drawn ledgers from the file's text, through drawn keys, to every line of the screens and
+// Follows drawn ledgers from the files' text, through drawn keys, to every line of the screens and
 // of the explanation. The model is written from the README, and uses none of the program's code.
 import random { Rng }
 import extra/term_ui as ui
@@ -466,7 +466,7 @@ fn play(seed: u32, scale: Scale, max_bytes: Size, count: Size) -> Set<Text> {
   ledger = drawn.draw(edit rng, scale)
   untouched = Work { tags: ledger.papers.map(_ => Tag.untagged) }
   var model = Model { ledger, work: List.filled(ledger.payments.size, untouched) }
-  var app = App.new(parse_files([ledger.file]), max_bytes, "Acme")
+  var app = App.new(parse_files(ledger.files), max_bytes, "Acme")
   var session = ui.Session.new((140, 70 + 2 * ledger.papers.size), view.theme)
   var summaries = Set<Text>()
   for typed in 0..count + 3 {
