@@ -50,6 +50,15 @@ fn run_on_screen(edit app: App) -> ui.Ending {
 type BadFile { message: Text }
 
 fn load(files: [cli.File]) -> Ledger {
+  // No file is passed over. There's a ledger only if each was read, and its text was accepted.
+  claim if succeeds {
+    every file in files {
+      any io.read_text(path, _) returned text {
+        path == file.path() and any ledger_file.Rows.add_file(_, added) returned _ { added == text }
+      }
+    }
+  }
+
   var rows = ledger_file.Rows.new()
   for file in files {
     rows.add_file(io.read_text(file.path())) catch e {
@@ -75,6 +84,17 @@ fn print(text: Str) -> u8 {
 }
 
 fn main() -> u8 {
+  // Every answer comes from loading all the named files. If that fails, the clerk is told.
+  claim before App.new(ledger, _, _) {
+    any cli.read<Options>(_, _, _, _, _) returned named {
+      any load(files) returned loaded { files == named.files and loaded == ledger }
+    }
+  }
+
+  claim after load(_) failed _ {
+    result == 1 and io.report called and run_on_screen never called and print never called
+  }
+
   options = cli.read<Options>("covered") catch e { return cli.report(e) }
   loaded = load(options.files) catch e {
     return match e {
