@@ -53,6 +53,19 @@ fn save_runs() -> Money {
   paid
 }
 
+// Saves each row of the ledger in a file of its own, and returns their names.
+fn split_ledger() -> List<Text> {
+  lines = io.read_text("ledger.csv").lines().map(line => "{line}\n")
+  var names = List<Text>()
+  for at, row in lines[1..] {
+    name = "row{at}.csv"
+    io.save("./{name}", lines[0] + row)
+    names.push(name)
+  }
+
+  names
+}
+
 // Plays the program's output on `screen`, which is a terminal emulator, until that shows `text`.
 fn wait_for(terminal: net.Conn, edit screen: tui.Pane, text: Str) {
   while not screen.frame(0).text().contains(text) {
@@ -63,7 +76,7 @@ fn wait_for(terminal: net.Conn, edit screen: tui.Pane, text: Str) {
 
 // Types each step's keys and waits for its text, and then types `last`, which has to end the
 // program. Returns what's left on the terminal.
-fn play(steps: [(Str, Str)], last: Str) -> Text {
+fn play(steps: [(Str, Str)], last: Str, files: [Text] = ["ledger.csv"]) -> Text {
   program = settings.program("PROGRAM") else panic("PROGRAM isn't set")
   options = exec.Start {
     input: :terminal,
@@ -73,7 +86,8 @@ fn play(steps: [(Str, Str)], last: Str) -> Text {
     input_permit: exec.any_input(),
   }
 
-  :started(child) = exec.start("{program} ledger.csv", options) else panic("it didn't start")
+  command: Command = "{program} {exec.any_argument(files)}"
+  :started(child) = exec.start(command, options) else panic("it didn't start")
   terminal = Exec.stream(child, :input) else panic("it has no terminal")
   var screen = tui.Pane.new(80, terminal_rows, 0)
   wait_for(terminal, edit screen, "BACS 7")
@@ -104,10 +118,12 @@ fn sum_of_rows(printed: Str) -> Money {
 
 fn main() {
   paid = save_ledger(500_000).text().with_commas()
-  printed = play(
-    [("\r", "More than 200"), ("p", "In every combination (1)"), ("\r", "Other combinations")],
-    "\r",
-  )
+  steps: List<(Str, Str)> = [
+    ("\r", "More than 200"),
+    ("p", "In every combination (1)"),
+    ("\r", "Other combinations"),
+  ]
+  printed = play(steps, "\r")
   if not printed.lines().any(line => line.words().list() == ["Total", paid]) {
     panic("it didn't print a total of {paid}, but {printed}")
   }
@@ -115,6 +131,9 @@ fn main() {
   if sum_of_rows(printed).text().with_commas() != paid {
     panic("its rows don't add up to {paid}: {printed}")
   }
+
+  from_many = play(steps, "\r", split_ledger())
+  if from_many != printed { panic("with a file for each row, it printed {from_many}") }
 
   _ = save_ledger(1_000_000_000_000)
   _ = play([("\r", "Not known (60)"), ("\r", "There's no combination to print")], "q")
