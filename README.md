@@ -8,12 +8,13 @@ Pin or exclude documents until you have the right combination, and print it for 
     stet build
     tmp/main examples/ledger.csv
     tmp/main examples/ledger.csv --supplier "Acme Ltd" > explanation.txt
+    tmp/main invoices.csv credits.csv payments.csv
 
 To try it, press Enter to pick the first payment, which four combinations fit. Press `l` to exclude
 what's dated after it, and `n` and `p` to pin one of two equal invoices. Enter then shows the
 explanation, and Enter again prints it to standard output and quits.
 
-## The file
+## The files
 
 One supplier's open documents and unexplained payments, as CSV in UTF-8:
 
@@ -28,14 +29,28 @@ columns are optional. But a file with no `discount` column is refused if any hea
 
 A `currency` column is optional too. Any other columns are ignored.
 
+Name one file or several, to work on all of their documents and payments together:
+
+- Each file has its own headings, order of columns and separator. One may write its credit notes or
+  payments as negative, and another as positive.
+- Any file may hold any type of row, or only its headings. Between them, they need at least one
+  payment and one document.
+- Documents and payments are listed oldest first. Those of one day go in the order in which you
+  named their files, and then in the order of their rows.
+- If a file can't be read or is refused, the program stops with exit code 1. If you named several,
+  the message names the first bad one, and any line number is the line in that file.
+
 ## What can catch you out
 
 - **A percentage is rounded on each invoice,** never on their total. Two invoices of 100.25 with 2%
   off come to 196.48. If the payer took 2% off the total and paid 196.49, they don't fit.
 - **A percentage needs its % sign.** A discount of 2 is 2.00 off, and 0.02 is two cents.
-- **A file can have only one currency,** and nothing is converted. If a column is headed `currency`,
-  a row that differs from the first is refused, and a blank differs from a named currency. A column
+- **The files can have only one currency between them,** and nothing is converted. If a column is
+  headed `currency`, a row that differs from the first is refused, and a blank differs from a named
+  currency. A file without that column is taken to be in the same currency as the rest. A column
   such as "Currency code" or "Ccy" isn't seen, so rename it.
+- **Exports mustn't overlap.** An invoice or a credit note that's in two files is refused in the
+  second. A payment that's in two is listed twice.
 - **Discounts under a heading such as "Terms" aren't seen.** Those invoices are only tried in full,
   so move their terms to `discount` and `discount_by`. If the file has a `discount` column, even an
   empty one, a column such as "Discount %" isn't seen either.
@@ -97,7 +112,11 @@ cut short too, within about ten seconds. It then says so and lists nothing.
 
 ## What's proved
 
-The proofs begin with the documents and payments as they were read, and take each row to be a
+**Loading:** work begins only once every file that you named has been read, and its text accepted. If
+loading fails, there's a message and exit code 1, and no screen or explanation follows. Turning that
+text into documents and payments is only tested.
+
+The other proofs begin with the documents and payments as they were read, and take each row to be a
 different document. They end with the labels, counts and text that are handed over to be drawn or
 printed.
 
@@ -158,13 +177,14 @@ on the screen.
 - That the search for suggestions finishes in good time. Its memory is estimated, and was measured
   by hand. Its list is also compared with trying everything, on up to 24 documents.
 - The words for each exception, and the warning that other combinations may fit.
-- Reading the file, which includes rounding a percentage, and refusing a document that's listed
-  twice, a second currency or discounts under another heading.
+- Reading the files, which includes putting their rows together in order, rounding a percentage, and
+  refusing a document that's listed twice, a second currency or discounts under another heading.
+  Which file and line a message names is only tested too.
 - Which command each key gives, where the cursor and the arrows go, and the drawing of the screens.
 - How amounts are written, the explanation's layout, dates and notes on discount terms, the rest of
   its wording, and that the text which was set aside is what reaches standard output.
 
 src/session.tests follows random ledgers of up to 60 documents, with percentages and deadlines, from
-the file's text through random keys. After each key it compares the list, the suggestions or the
-preview with a plain model, line by line, and at the end it compares the text to print. On dozens of
-documents, it asks for suggestions only if at most 200 combinations fit.
+the text of up to five files through random keys. After each key it compares the list, the
+suggestions or the preview with a plain model, line by line, and at the end it compares the text to
+print. On dozens of documents, it asks for suggestions only if at most 200 combinations fit.
