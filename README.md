@@ -112,13 +112,11 @@ cut short too, within about ten seconds. It then says so and lists nothing.
 
 ## What's proved
 
-**Loading:** work begins only once every file that you named has been read, and its text accepted. If
-loading fails, there's a message and exit code 1, and no screen or explanation follows. Turning that
-text into documents and payments is only tested.
+The proofs take the documents and payments as they were read, and each row as a different document.
+Reading your files' rows correctly is only tested, and so are drawing and printing the answers.
 
-The other proofs begin with the documents and payments as they were read, and take each row to be a
-different document. They end with the labels, counts and text that are handed over to be drawn or
-printed.
+**Loading:** work begins only once every file that you named has been read and accepted. If loading
+fails, there's a message and exit code 1, and no screen or explanation follows.
 
 **The search,** for the current pins and exclusions:
 
@@ -126,43 +124,45 @@ printed.
   takes a discount only if the payment met its deadline, and respects the pins and exclusions.
 - A finished search offers every combination that fits, once each. If more than 200 fit, it offers
   200 different ones.
-- The count is right, whether it's none, exactly one, some other number or more than 200. The
-  preview is told to warn just when another combination fits too.
-- A document that's classed "in every combination" is in all that fit, and at least one fits. One
-  that's "in some" is in one that fits and missing from another. One that's "in no combination" is
-  in none. That includes the combinations that aren't offered.
-- Every document is listed, and one that two fitting combinations disagree about is counted as in
-  doubt.
-- The documents and the count are classed "not known" if the search is cut short, and only then.
+- The count is right, whether it's none, exactly one, some other number or more than 200.
+- After a finished search, the program knows whether any combination fits besides the one that you
+  chose, even if you chose a suggestion. Showing the warning about that is only tested.
+- A document that's "in every combination" is in all that fit, and at least one fits. One that's "in
+  some" is in one that fits and missing from another. One that's "in no combination" is in none.
+  That includes the combinations that aren't offered.
+- Every document is listed. If two combinations that fit treat it differently, it's in doubt.
+- The labels and the count are "not known" if the search is cut short, and only then.
 
 **The suggestions,** unless their search says that it was cut short:
 
 - Each one fits, by the same rules as an offered combination, and has three exceptions at most. Its
   list of exceptions, its number of documents and its two dates are right.
-- They're in order of exceptions, then of documents, and then of the oldest document on which two
-  differ: paid in full, discounted, left out. Nothing that qualifies is left off unless 20 come
-  before it, and more are said to qualify just when they do.
+- Fewest exceptions come first, then fewest documents. In a tie, the oldest document on which two
+  differ decides: paid in full comes first, then discounted, and then left out.
+- No combination that fits with three exceptions or fewer is left off, unless 20 come before it.
+  The list says that more qualify if one was left off, and only then.
 - Those on the screen are for the current marks. Listing, selecting and previewing them changes no
   mark, label or count, nor what undo does or the combination that the arrows show.
-- If the full search finished, their preview is told to warn just when another combination fits too.
 
 **The marks:**
 
 - Pinning or excluding a document changes its mark as asked, and no other. `d` and `f` are refused
-  just when the payment couldn't take a discount on it. Excluding later documents changes only the
-  unmarked ones that are dated after the payment, and resetting clears every mark.
-- Undo brings back the marks from before the last change. A command that changes no mark leaves
-  nothing more to undo, and keeps the combination that's shown.
+  if the payment couldn't take a discount on it, and only then.
+- Excluding later documents changes only the unmarked ones that are dated after the payment.
+  Resetting clears every mark.
+- If one of those commands changes no mark, it doesn't count as a step to undo, and the same
+  combination stays on the screen.
+- Undo brings back the marks from before the last change.
 - No other command changes a mark, and none changes a document, a payment or another payment's
-  marks. Each payment starts with no marks, and is searched against all of the ledger's documents.
+  marks. Each payment starts with no marks, and is searched against every document that was read.
 
 **The explanation:**
 
-- The preview's text is written from the combination or the suggestion that was chosen, and
-  confirming it is the only way that any text is set aside to print.
+- The preview is of the combination or the suggestion that you chose. There's no explanation to
+  print until you confirm a preview, and then it's that one.
 - Its table has one row for each document in that combination, and none for any other. A row has the
-  document's reference, its amount, what was paid on it, and its discount just if that was taken.
-  The total is the payment.
+  document's reference, its amount and what was paid on it. It shows a discount if one was taken,
+  and only then. The total is the payment.
 
 ## What's checked as it runs
 
@@ -182,7 +182,7 @@ on the screen.
   Which file and line a message names is only tested too.
 - Which command each key gives, where the cursor and the arrows go, and the drawing of the screens.
 - How amounts are written, the explanation's layout, dates and notes on discount terms, the rest of
-  its wording, and that the text which was set aside is what reaches standard output.
+  its wording, and that the text which you confirmed is what reaches standard output.
 
 src/session.tests follows random ledgers of up to 60 documents, with percentages and deadlines, from
 the text of up to five files through random keys. After each key it compares the list, the
