@@ -86,3 +86,95 @@ All on the built program.
   references, switching between payments, and printing to a full disk.
 - With standard input piped or redirected, it stops with "can't use the terminal: the path or the
   operation is invalid". Nothing promises that this works, and `<(command)` does work as a file.
+
+## 2027-01-09, second review, at 67ab097
+
+Two more bugs, both small. I saw no wrong total, label or count, and no panic. The program hasn't
+changed since the review above, so its two bugs are still open.
+
+### Bugs
+
+**3. The search is cut short on a ledger of the size that README.md says takes about a second.**
+This is five dozen invoices of 15,000 to 20,000, each with 5% off:
+
+    python3 -c '
+    print("type,reference,date,amount,discount,discount_by")
+    for i in range(60):
+        print(f"invoice,I{i},2026-03-{1+i//3:02},{15000+i**3*7919%500000/100:.2f},5%,2026-03-31")
+    print("payment,P,2026-03-25,500000.00,,")' > sixty.csv
+
+- Right: `tmp/main sixty.csv` and Enter give "More than 200 combinations fit", with every invoice
+  labeled. README.md says that "five dozen documents of up to 20,000 each" take about a second, and
+  that it's "with more or larger ones" that the search may be cut short.
+- Seen: "The search was cut short", "Not known (60)" and no combination.
+- It's the same with 4% or 10% off. With 2% or 3%, or with `--memory 300`, it finishes in about a
+  second. Of ten random ledgers of this kind, with 5% or 10% off, nine were cut short.
+
+**4. A bad row can be blamed on the headings, with no line number.**
+
+    type|reference|date|amount
+    March
+    invoice|A|2026-03-01|1,250.00
+    payment|P|2026-03-20|1,250.00
+
+- Right: `a row has a different number of cells than the header, on line 2`, as it says with
+  semicolons or tabs, or if the amounts are written 1250.00. NOTES.md says that the first bad row
+  stops the program with its line number.
+- Seen: `the first line has to name a column "type"`, though it does. A line with only a space in
+  place of `March` does the same, and then the clerk has nothing to see.
+- This file gets that message too, where it should name line 3. Without the `;x`, it loads:
+
+      type;reference;date;amount;Name, first
+      invoice;A;2026-03-01;1,250.00;Ann
+      payment;P;2026-03-20;1,250.00;Ann;x
+
+- The message is that of bugs 1 and 2, but here no cell has several lines, and the headings have
+  more separators than commas.
+
+### For the owner to decide
+
+Each of these was tried, and none is in the list above.
+
+- **A part payment often gets a confident answer by chance.** NOTES.md rules out part payments, but
+  no screen says so. I took 24 invoices of 100 to 2,500, and paid five of them and a sum on account.
+  Of 60 such ledgers, 18 said "Exactly one combination fits", 27 had several, and only 15 had none.
+- **Columns that say what's still owed are ignored, like any other.** An invoice with `status` void
+  and `outstanding` 0, and one with another name under `supplier`, together gave "Exactly one
+  combination fits".
+- **A refund in a file of its own is taken for a payment.** As the only payment in its file, -100
+  prints as "Our payment REFUND of 100.00 … covered".
+- **The type `credit` is read as a credit note,** which no page says. If a statement uses that word
+  for money received, it prints as "Credit note BACS 1".
+- **The preview doesn't flag a later document.** If the only fit for a payment in March is an invoice
+  of September, the list flags it, but the preview has no warning.
+- **A soft hyphen makes one invoice into two.** INV-1 in one file, and the same with U+00AD for its
+  hyphen in another, are both printed for a payment of twice the amount. NOTES.md says that neither
+  invisible characters nor the kind of hyphen make a difference, and this is both.
+- **A comma in a hand-typed amount can pass as the next cell.** Under `…,amount,note`, a row that ends
+  in `1,250.00` with no note loads as an invoice of 1.00.
+- **A file whose lines end in U+0085 can pass as only headings,** if its last column is an ignored
+  one. Its invoice was left out, and "exactly one combination fits" where two do. Such files are rare.
+- **Excluding a document helps a search less than deleting its row.** With 72 discounted invoices of
+  up to 100,000, it was still cut short once 36 were excluded, though it finishes on a file of the
+  other 36. So was 120 of up to 20,000, with 60 excluded. The screen only says to pin or exclude.
+- **Quitting without printing gives exit code 0,** as well as emptying a redirected file, which
+  README.md does mention. So `… > explanation.txt && send` would send an empty file.
+- **Holding Enter prints the first combination,** straight past the warning that others fit.
+
+### What I tried
+
+All on the built program.
+
+- 9,000 files with each separator, shuffled columns, quoting, blank rows, and quotes and separators
+  in headings and one-line cells. All 4,106 good ones loaded. The rest had one bad row each, and 84
+  of those didn't get its line number (bug 4).
+- About 300 searches at the promised sizes, with amounts bunched near the limit and discounts of up
+  to 10% (bug 3). Those that finished took 1.6 s at most.
+- 500 ledgers at the size promised for suggestions, with equal, round and sorted amounts, large
+  credit notes and payments that are a cent off. None was cut short, and `s` took 0.3 s at most.
+- Up to 3,000 documents on one day, also with `--memory 1`. Suggestions gave up within 5 s. In long
+  files, a search took 2.5 s for 20,000 invoices and 18 s for 50,000, far beyond the spec's few dozen.
+- Ctrl-Z and `fg`, closing the terminal, keys with Ctrl, Alt or Shift, a quick double Esc, Home and
+  End, other `TERM` and locale settings, and output that's piped, closed or joined with errors.
+- Amounts in the billions, whose last column ends in "…" on 80 columns but is whole in the preview,
+  long payment references, direction marks, and long or roundabout file names in messages.
