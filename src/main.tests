@@ -459,3 +459,35 @@ test "a single file that's missing is still named in quotes" {
 test "naming no file is a usage error" {
   expect run_with(each("", "--supplier Acme"), "") == 2 and Stdout.out.is_empty()
 }
+
+const good_text = "{plain_headings}invoice,A,2026-03-01,100\npayment,P,2026-03-20,100\n"
+
+// Saves good.csv, and a file with a second invoice that the payment could be for.
+fn save_second_invoice(line_end: Str) {
+  save("good.csv", good_text)
+  save("b.csv", "type,reference,date,amount,note{line_end}invoice,B,2026-03-02,100,{line_end}")
+}
+
+test "a file whose lines end in another way is refused, and not taken for its headings" {
+  save_second_invoice(each("\u{b}", "\u{c}", "\u{1e}", "\u{85}", "\u{2028}", "\u{2029}"))
+  (arguments, name) = each(("good.csv b.csv", "b.csv: "), ("b.csv", ""))
+  expect refusal_for(arguments)
+    == "covered: {name}line 1: there's an unusual line end in the headings, but lines have to end "
+      + "in LF or CRLF"
+}
+
+test "with LF or CRLF, that file's invoice is searched" {
+  save_second_invoice(each("\n", "\r\n"))
+  list = screen_after("good.csv b.csv", "\r")
+  expect list.contains("2 combinations fit.") and list.contains("In some combinations (2)")
+}
+
+test "a quoted heading may have two lines, and an ignored cell may have any line end" {
+  list = list_for("""
+    type,reference,date,amount,"Customer
+    name"
+    invoice,A,2026-03-01,100,x\u{2028}y
+    payment,P,2026-03-20,100,
+    """)
+  expect list.contains("Exactly one combination")
+}
