@@ -1,0 +1,87 @@
+// Draws tables of cells, writes them in the ways that another program might export them, and checks
+// that how they're written makes no difference to what's read.
+import random { Rng }
+import ./drawn { one_of }
+import ./ledger { Ledger }
+import ./samples { parse_files }
+
+const separators: List<Str> = [",", ";", "\t", "|"]
+
+// Beside this, any file may have only its headings.
+const other_file = "type,reference,date,amount\ninvoice,I,2026-03-01,5\npayment,P,2026-03-20,5"
+
+// The first row has the headings. The four columns that are read come first, until it's shuffled.
+data Sheet { rows: List<List<Text>> }
+
+fn draw_sheet(edit rng: Rng) -> Sheet {
+  var rows: List<List<Text>> = [["type", "reference", "date", "amount"]]
+  for number in 0..one_of(edit rng, [0, 1, 2, 3, 5, 10, 40]) {
+    kind = one_of(edit rng, ["invoice", "credit note", "payment"])
+    rows.push([kind, "R{number}", "2026-03-01", one_of(edit rng, ["100", "1,250.00"])])
+  }
+
+  Sheet { rows }
+}
+
+fn Sheet.add_column(edit self, heading: Str, cells: [Text]) {
+  @rows[0].push(heading)
+  for at, cell in cells { @rows[at + 1].push(cell) }
+}
+
+fn Sheet.shuffle_columns(edit self, edit rng: Rng) {
+  var order = List.filled_by(@rows[0].size, at => Size(at))
+  rng.shuffle(edit order)
+  @rows = @rows.map(row => order.map(column => row[column]))
+}
+
+// Returns each row's text. A cell is quoted if it has to be, and in some files others are too.
+fn Sheet.row_texts(self, edit rng: Rng, separator: Str) -> List<Text> {
+  quoted_in_4 = one_of(edit rng, [0, 0, 1, 4])
+  @rows.map(row => {
+    cells = row.map(cell => {
+      needs_quotes = [separator, "\"", "\r", "\n"].any(special => cell.contains(special))
+      if needs_quotes or rng.below(4) < quoted_in_4 { quoted(cell) } else { cell }
+    })
+
+    cells.join(separator)
+  })
+}
+
+fn quoted(cell: Str) -> Text { "\"" + cell.replace("\"", "\"\"") + "\"" }
+
+// What the sheet should be read as, from the plainest way to write its first four columns.
+fn Sheet.meaning(self) -> Ledger {
+  lines = @rows.map(row => row[..4].map(cell => quoted(cell)).join(","))
+  parse_files([other_file, lines.join("\n")])
+}
+
+fn expect_loads(file: Str, meant: Ledger) { expect parse_files([other_file, file]) == meant }
+
+// Returns the message that the file is refused with.
+fn refusal(file: Str) -> Text {
+  _ = parse_files([other_file, file]) catch e { return e.message() }
+  "it loaded"
+}
+
+test "all of a file's rows are read, or else it's refused for how its lines end" (seed: u32) {
+  var rng = random.new(seed)
+  var sheet = draw_sheet(edit rng)
+  meant = sheet.meaning()
+  for _ in 0..rng.below(3) {
+    heading = one_of(edit rng, ["note", "", "Customer\nname"])
+    sheet.add_column(heading, sheet.rows[1..].map(_ => one_of(edit rng, ["", "x"])))
+  }
+
+  if rng.below(2) == 0 { sheet.shuffle_columns(edit rng) }
+  rows = sheet.row_texts(edit rng, one_of(edit rng, separators))
+  start = one_of(edit rng, ["", "", "\u{feff}", "\r\n"])
+  has_last_end = rows.size == 1 or rng.below(2) == 0
+  for end in ["\n", "\r\n", "\r", "\u{b}", "\u{c}", "\u{1e}", "\u{85}", "\u{2028}", "\u{2029}"] {
+    file = start + rows.join(end) + if has_last_end { end } else { "" }
+    if end.ends_with("\n") {
+      expect_loads(file, meant)
+    } else {
+      expect refusal(file).contains("to end in LF or CRLF")
+    }
+  }
+}
