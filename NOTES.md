@@ -1,9 +1,9 @@
 # Notes
 
 ## Open questions about the spec
-- Should a file with no `currency` column be refused beside one that names a currency? For now it's
-  accepted, and its amounts are taken to be in that currency, since each file has its own headings.
-  A blank in a `currency` column still differs from a named currency, in any of the files.
+- Should a heading that holds U+001C or U+001D be refused too? A few programs take those for line
+  ends. For now only the six characters in README.md are refused, so a file whose lines all end in
+  any other could still pass as one long line of headings, if its last column is ignored.
 
 ## Rules that must always hold
 1. Every combination that I'm offered adds up to the payment, to the cent.
@@ -28,7 +28,9 @@
 14. Every rule about an offered or printed combination holds for a suggested one too.
 15. No file that I name is passed over. If one can't be used, I'm told, and I get no answer from the
     rest.
-16. With one file, every answer and message about it is as it was before several could be named.
+16. With one file, every answer and message about it is as it was before several could be named,
+    except where a rule below needs it to differ.
+17. A file that has rows is never taken for one that has only headings.
 
 ## Other rules that a user would notice
 - An earned discount needn't have been taken, so the invoice is tried both in full and less its
@@ -54,6 +56,8 @@
   positive, but not mixed.
 - The amounts in all the files can total 10,000,000,000,000,000 at most, so that the sums are exact.
 - Only a column headed `currency` is read as one. "Currency code" is ignored like any other.
+- An unusual line end in the headings is reported before anything else that's wrong with the file,
+  and as on line 1, even if blank lines come first.
 - Each file's separator may be a comma, a semicolon, a tab or a bar.
 - Documents and payments are listed oldest first. Those of one day go in the order in which their
   files were named, and then in the order of their rows.

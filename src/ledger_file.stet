@@ -14,6 +14,11 @@ const max_total: Money = 10_000_000_000_000_000
 const required_columns: List<Text> = ["type", "reference", "date", "amount"]
 const optional_columns: List<Text> = ["discount", "discount_by", "currency"]
 
+const separators: List<csv.Separator> = [',', ';', '\t', '|']
+
+// Some programs end their lines with these, but in CSV they're part of a cell.
+const unusual_line_ends: List<Text> = ["\u{b}", "\u{c}", "\u{1e}", "\u{85}", "\u{2028}", "\u{2029}"]
+
 const minus_sign: Char = '\u{2212}'
 
 pub table Problem    | message: Str {
@@ -35,6 +40,7 @@ pub table Problem    | message: Str {
 
 pub type Error =
   | not_csv(csv.ParseError)
+  | unusual_line_end
   | missing_column(Text)
   | repeated_column(Text)
   | unread_discounts(heading: Text)
@@ -47,6 +53,8 @@ pub type Error =
 pub fn Error.message(self) -> Text {
   match self {
     :not_csv(reason) => "{reason}"
+    :unusual_line_end =>
+      "line 1: there's an unusual line end in the headings, but lines have to end in LF or CRLF"
     :missing_column(name) => "the first line has to name a column \"{name}\""
     :repeated_column(name) => "the first line names two columns \"{name}\""
     :unread_discounts(heading) => "the column \"{heading}\" would be ignored. Discounts are read "
@@ -92,6 +100,8 @@ pub fn Rows.new() -> Rows { Rows {} }
 
 // If the file is refused, some of its rows may have been added.
 pub fn Rows.add_file(edit self, text: Str) {
+  if has_unusual_line_end(text) { fail Error.unusual_line_end }
+
   @file = FileStyle {}
   @read_rows(text) catch csv.ParseError(reason) { fail Error.not_csv(reason) }
 }
@@ -105,6 +115,21 @@ pub fn Rows.into_ledger(take self) -> Ledger {
   ledger.documents.sort_by(document => document.date)
   ledger.payments.sort_by(payment => payment.date)
   ledger
+}
+
+// The headings as this separator divides them, or none if they aren't valid CSV that way.
+fn headings_by(text: Str, separator: csv.Separator) -> List<Text>? {
+  var reader = csv.reader(text, separator)
+  has_row = reader.next() catch _ { return none }
+  if has_row { reader.row } else { [] }
+}
+
+// Says whether there's one in the headings, which would then take in the rows after it. Next to a
+// quote, it makes the headings unreadable. So this asks whether they'd differ with LF in its place.
+fn has_unusual_line_end(text: Str) -> Bool {
+  var with_lf: Text = text
+  for end in unusual_line_ends { with_lf = with_lf.replace(end, "\n") }
+  separators.any(separator => headings_by(text, separator) != headings_by(with_lf, separator))
 }
 
 // `csv.named_reader` would refuse a file in which two of the ignored columns have the same name.
