@@ -491,3 +491,87 @@ test "a quoted heading may have two lines, and an ignored cell may have any line
     """)
   expect list.contains("Exactly one combination")
 }
+
+test "addresses of two lines make no difference, however many rows have one" {
+  address = "\"Unit 4, Mill Road\nLeeds, LS1 4AB\""
+  var file = """
+    type;reference;date;amount;address
+    invoice;A;2026-03-01;100.00;{address}
+    payment;P;2026-03-20;100.00;{address}
+    """
+  for number in 0..each(0, 1, 3, 8, 38) {
+    file.add("\ninvoice;I{number};2026-03-01;500.00;{address}")
+  }
+
+  list = list_for(file.replace(";", each(";", "\t", "|")))
+  expect list.contains("Exactly one combination")
+  expect list.contains("In every combination (1)\n> every A ")
+}
+
+// Returns the list for good.csv's payment, with this file named after it.
+fn list_beside_good(file: Str) -> Text {
+  save("good.csv", good_text)
+  save("z.csv", file)
+  screen_after("good.csv z.csv", "\r")
+}
+
+test "nor do semicolons in a note of several lines" {
+  list = list_beside_good("""
+    type,reference,date,amount,note
+    credit note,N,2026-03-03,50,"Returned:
+    bolts; 5
+    nuts; 7
+    washers; 9"
+    """)
+  expect list.contains("Exactly one combination")
+  expect list.contains("In no combination (1)\nnone N ")
+}
+
+test "a heading may have more commas than the file has separators" {
+  list = list_beside_good("""
+    type;reference;date;amount;Street, town, county, postcode, country, phone
+    invoice;Z;2026-03-01;5;Mill Road, Leeds
+    """)
+  expect list.contains("Exactly one combination")
+  expect list.contains("In no combination (1)\nnone Z ")
+}
+
+test "so it may in a file that has only its headings" {
+  file = each(
+    "amount;date;reference;type;a,b,c,d,e,f",
+    `type;reference;date;amount;"name, town, country, a, b, c"`,
+  )
+  expect list_beside_good(file).contains("Exactly one combination")
+}
+
+test "the column that's missing from such a file is the one that's named" {
+  save("good.csv", good_text)
+  save("z.csv", "type;reference;date;a,b,c,d,e,f")
+  expect refusal_for("good.csv z.csv")
+    == `covered: z.csv: the first line has to name a column "amount"`
+}
+
+test "a stray line under good headings is reported with its line" {
+  file = """
+    type|reference|date|amount
+    {each("March", " ")}
+    invoice|A|2026-03-01|1,250.00
+    payment|P|2026-03-20|1,250.00
+    """
+  expect refusal_of(file)
+    == "covered: a row has a different number of cells than the header, on line 2"
+}
+
+test "so is a cell too many, under a heading that has a comma" {
+  file = """
+    type;reference;date;amount;Name, first
+    invoice;A;2026-03-01;1,250.00;Ann
+    payment;P;2026-03-20;1,250.00;Ann
+    """
+  if each(true, false) {
+    expect list_for(file).contains("Exactly one combination")
+  } else {
+    expect refusal_of("{file};x")
+      == "covered: a row has a different number of cells than the header, on line 3"
+  }
+}
