@@ -31,6 +31,7 @@
 16. With one file, every answer and message about it is as it was before several could be named,
     except where a rule below needs it to differ.
 17. A file that has rows is never taken for one that has only headings.
+18. If my headings are good, what's in the rows never gets them blamed, and a good file always loads.
 
 ## Other rules that a user would notice
 - An earned discount needn't have been taken, so the invoice is tried both in full and less its
@@ -58,7 +59,10 @@
 - Only a column headed `currency` is read as one. "Currency code" is ignored like any other.
 - An unusual line end in the headings is reported before anything else that's wrong with the file,
   and as on line 1, even if blank lines come first.
-- Each file's separator may be a comma, a semicolon, a tab or a bar.
+- If several separators would find the four columns, the one that reads furthest into the file is
+  used. If none would, the message is for the one that finds the most.
+- A row is skipped only if all of its cells are blank. One that has text in an ignored cell alone is
+  a bad row.
 - Documents and payments are listed oldest first. Those of one day go in the order in which their
   files were named, and then in the order of their rows.
 - A reference is never cut short on the screen. If it's too long for its column, the row's figures

@@ -29,6 +29,10 @@ columns are optional. But a file with no `discount` column is refused if any hea
 
 A `currency` column is optional too. Any other columns are ignored.
 
+The separator is a comma, a semicolon, a tab or a bar: whichever divides the headings so that they
+name `type`, `reference`, `date` and `amount`. A cell that holds that separator, a quote or a line
+break has to be quoted.
+
 Lines have to end in LF or CRLF. A file whose lines end in a lone CR is refused, and so is one with
 U+000B, U+000C, U+001E, U+0085, U+2028 or U+2029 in a heading. Those six do no harm in an ignored
 cell of a later row.

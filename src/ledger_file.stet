@@ -15,6 +15,7 @@ const required_columns: List<Text> = ["type", "reference", "date", "amount"]
 const optional_columns: List<Text> = ["discount", "discount_by", "currency"]
 
 const separators: List<csv.Separator> = [',', ';', '\t', '|']
+const line_ends = ascii_set("\r\n")
 
 // Some programs end their lines with these, but in CSV they're part of a cell.
 const unusual_line_ends: List<Text> = ["\u{b}", "\u{c}", "\u{1e}", "\u{85}", "\u{2028}", "\u{2029}"]
@@ -102,8 +103,12 @@ pub fn Rows.new() -> Rows { Rows {} }
 pub fn Rows.add_file(edit self, text: Str) {
   if has_unusual_line_end(text) { fail Error.unusual_line_end }
 
+  @add_rows(text, separator_of(text))
+}
+
+fn Rows.add_rows(edit self, text: Str, separator: csv.Separator) {
   @file = FileStyle {}
-  @read_rows(text) catch csv.ParseError(reason) { fail Error.not_csv(reason) }
+  @read_rows(text, separator) catch csv.ParseError(reason) { fail Error.not_csv(reason) }
 }
 
 // Returns the documents and the payments, each oldest first, and then in the order they were read.
@@ -132,9 +137,55 @@ fn has_unusual_line_end(text: Str) -> Bool {
   separators.any(separator => headings_by(text, separator) != headings_by(with_lf, separator))
 }
 
+// The separator by which the headings name the most required columns. `csv.guess_separator` goes by
+// the rows too, so an address or a bad row can mislead it.
+fn separator_of(text: Str) -> csv.Separator {
+  likeliest = separators.sorted_by(separator => {
+    headings = rough_headings(text, separator)
+    (missing_columns(headings).size, -headings.size)
+  })
+
+  // The rows only have a say if several separators find all of the columns.
+  rivals =
+    likeliest.filter(separator => missing_columns(rough_headings(text, separator)).is_empty())
+  if rivals.size < 2 { return likeliest[0] }
+  rivals.max_by(separator => progress(text, separator)) else panic("there are several")
+}
+
+// Divides the headings, and drops their quotes. This gives an answer even if they aren't valid CSV,
+// so that the reader can be given the right separator, and say what's really wrong with them.
+fn rough_headings(text: Str, separator: csv.Separator) -> List<Text> {
+  var headings: List<Text> = [""], is_quoted = false
+  for char in text.trim_prefix("\u{feff}").trim_chars(line_ends).chars {
+    match char {
+      '"' => is_quoted = not is_quoted
+      '\r' | '\n' if not is_quoted => break
+      _ if char == Char(separator) and not is_quoted => headings.push("")
+      else => headings[headings.size - 1].push_char(char)
+    }
+  }
+
+  headings
+}
+
+// How far the file can be read with this separator: the line that stops it, and whether that line
+// could at least be divided into its cells.
+fn progress(text: Str, separator: csv.Separator) -> (Int, Bool) {
+  var rows = Rows.new()
+  rows.add_rows(text, separator) catch e {
+    return match e {
+      :not_csv(reason) => (reason.line, false)
+      :bad_row(line, _) | :mixed_currencies(line, _, _) => (line, true)
+      else => (1, true)
+    }
+  }
+
+  (Int.max_value(), true)
+}
+
 // `csv.named_reader` would refuse a file in which two of the ignored columns have the same name.
-fn Rows.read_rows(edit self, text: Str) {
-  var reader = csv.reader(text, csv.guess_separator(text))
+fn Rows.read_rows(edit self, text: Str, separator: csv.Separator) {
+  var reader = csv.reader(text, separator)
   names = column_names(if reader.next() { reader.row } else { [] })
   while reader.next() {
     if reader.row.size != names.size {
@@ -150,12 +201,15 @@ fn Rows.read_rows(edit self, text: Str) {
   }
 }
 
-fn column_names(headings: [Text]) -> List<Text> {
+fn missing_columns(headings: [Text]) -> List<Text> {
   names = headings.map(heading => as_name(heading))
-  for name in required_columns {
-    if not names.has(name) { fail Error.missing_column(name) }
-  }
+  required_columns.filter(name => not names.has(name))
+}
 
+fn column_names(headings: [Text]) -> List<Text> {
+  if missing_columns(headings).first() is some(name) { fail Error.missing_column(name) }
+
+  names = headings.map(heading => as_name(heading))
   for name in required_columns + optional_columns {
     if names.count(each => each == name) > 1 { fail Error.repeated_column(name) }
   }

@@ -442,3 +442,35 @@ test "a later file has to keep to its currency too" {
   mixed = "{file_in("gbp", "B")}\ncredit,C,2026-03-01,5,EUR"
   expect parse_files([file_in("GBP", "A"), mixed]) fails :mixed_currencies(4, "EUR", "gbp")
 }
+
+test "a quote that's wrong in a heading is reported as that, and on its line" {
+  (heading, kind) = each(
+    (`"note`, csv.ErrorKind.unclosed_quote),
+    (`"note"s`, csv.ErrorKind.text_after_quote),
+    (`5" pipe`, csv.ErrorKind.bare_quote),
+    (`a,b,c,d,e,"f"`, csv.ErrorKind.bare_quote),
+  )
+  file = "\n\"type\";reference;date;amount;{heading}\ninvoice;A;2026-03-01;5;x\u{2028}y"
+  expect parse(each(file, file.replace(`"type"`, "type"))) fails :not_csv(reason)
+    and reason == csv.ParseError { line: 2, kind }
+}
+
+test "the first missing column is named, and one inside a quoted heading doesn't count" {
+  (headings, missing) = each(
+    (`type;reference;date;"x,type,reference,date,amount,y"`, "amount"),
+    ("type|reference|a,b,c,d", "date"),
+    (`"Kind";"Number"`, "type"),
+  )
+  expect parse(headings) fails :missing_column(name) and name == missing
+}
+
+test "if two separators find the columns, the one that reads further says what's wrong" {
+  headings = "type;reference;date;amount;x,type,reference,date,amount,y\n"
+  (good, bad) = each(
+    ("invoice;A;2026-03-01;5;\n", "invoice;B;2026-03-01;lots;"),
+    (",invoice,A,2026-03-01,5,\n", ",invoice,B,2026-03-01,lots,"),
+  )
+  expect parse(headings + bad) fails :bad_row(2, :bad_amount)
+  expect parse(headings + good + bad) fails :bad_row(3, :bad_amount)
+  expect parse(headings + good + "March") fails :not_csv(csv.ParseError { line: 3, .. })
+}

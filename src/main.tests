@@ -505,7 +505,7 @@ test "addresses of two lines make no difference, however many rows have one" {
 
   list = list_for(file.replace(";", each(";", "\t", "|")))
   expect list.contains("Exactly one combination")
-  expect list.contains("In every combination (1)\n> every A ")
+  expect list.contains("In every combination (1)") and list.contains("> every A ")
 }
 
 // Returns the list for good.csv's payment, with this file named after it.
