@@ -53,6 +53,17 @@ fn save_runs() -> Money {
   paid
 }
 
+// Saves 60 invoices of 15,000 to 20,000 that have all earned this discount.
+fn save_discounted(percent: Int) {
+  var text = "type,reference,date,amount,discount,discount_by\n"
+  for number in 0..60 {
+    amount = Money.units(1_500_000 + number * number * number * 7919 % 500_000)
+    text.add("invoice,I{number},2026-03-01,{amount},{percent}%,2026-03-31\n")
+  }
+
+  io.save("ledger.csv", "{text}payment,BACS 7,2026-03-25,500000.00,,\n")
+}
+
 // Saves each row of the ledger in a file of its own, and returns their names.
 fn split_ledger() -> List<Text> {
   lines = io.read_text("ledger.csv").lines().map(line => "{line}\n")
@@ -76,7 +87,7 @@ fn wait_for(terminal: net.Conn, edit screen: tui.Pane, text: Str) {
 
 // Types each step's keys and waits for its text, and then types `last`, which has to end the
 // program. Returns what's left on the terminal.
-fn play(steps: [(Str, Str)], last: Str, files: [Text] = ["ledger.csv"]) -> Text {
+fn play(steps: [(Str, Str)], last: Str, arguments: [Text] = ["ledger.csv"]) -> Text {
   program = settings.program("PROGRAM") else panic("PROGRAM isn't set")
   options = exec.Start {
     input: :terminal,
@@ -86,7 +97,7 @@ fn play(steps: [(Str, Str)], last: Str, files: [Text] = ["ledger.csv"]) -> Text 
     input_permit: exec.any_input(),
   }
 
-  command: Command = "{program} {exec.any_argument(files)}"
+  command: Command = "{program} {exec.any_argument(arguments)}"
   :started(child) = exec.start(command, options) else panic("it didn't start")
   terminal = Exec.stream(child, :input) else panic("it has no terminal")
   var screen = tui.Pane.new(80, terminal_rows, 0)
@@ -134,6 +145,15 @@ fn main() {
 
   from_many = play(steps, "\r", split_ledger())
   if from_many != printed { panic("with a file for each row, it printed {from_many}") }
+
+  for percent in [4, 5, 10] {
+    save_discounted(percent)
+    _ = play([("\r", "More than 200"), ("", "In some combinations (60)")], "q")
+  }
+
+  _ = play([("\r", "The search was cut short"), ("", "Not known (60)")], "q", [
+    "ledger.csv", "--memory", "1",
+  ])
 
   _ = save_ledger(1_000_000_000_000)
   _ = play([("\r", "Not known (60)"), ("\r", "There's no combination to print")], "q")
