@@ -10,6 +10,9 @@ import extra/term_ui as ui
 import ./app { App }
 import ./ledger { Ledger }
 import ./ledger_file
+import ./question { Question }
+import ./search
+import ./sizes
 import ./view
 
 // Finds which open invoices and credit notes add up to a payment. Name one file or several, to work
@@ -25,8 +28,18 @@ Options is cli.Cli {
   files as "FILE", supplier as "--supplier NAME", memory as "--memory MB"
 }
 
+fn Options.max_bytes(self) -> Size { @memory << 20 }
+
 type Files = List<cli.File> where it.size > 0
 type Megabytes = Int where 1 <= it <= 1 << 30
+
+// With no options, the search isn't cut short on a ledger of a size that README.md promises.
+pub proof fn default_memory_is_enough(question: Question, files: Files) {
+  require sizes.is_promised(question)
+  claim if search.search(question, Options { files, supplier: none }.max_bytes()) returns outcome {
+    outcome is :finished(_)
+  }
+}
 
 // How long the program has to finish after a signal such as SIGTERM.
 const time_to_stop = 5s
@@ -104,7 +117,7 @@ fn main() -> u8 {
     }
   }
 
-  var app = App.new(loaded, options.memory << 20, options.supplier)
+  var app = App.new(loaded, options.max_bytes(), options.supplier)
 
   // The screen goes to the terminal even if the explanation is going to a file or a printer.
   ending = terminal.take_over_output(() => run_on_screen(edit app)) catch e {

@@ -7,6 +7,7 @@ import ./paths { is_reached, is_start, leads_on }
 import ./question {
   Question, Use, cents_before, cents_of, explains, is_allowed, is_possible, share,
 }
+import ./sizes { is_promised, layers_limit, span }
 import ./sum_set { SumSet }
 
 // Each extra combination is only more for the clerk to page through, and no label depends on them.
@@ -73,7 +74,9 @@ pub fn Outcome.standing(self, at: Size) -> Standing {
 // The search is cut short if its layers need more than `max_bytes`.
 pub fn search(question: Question, max_bytes: Size) -> Outcome {
   claim is_sound(question, result)
+  claim if is_promised(question) and max_bytes >= sizes.enough_bytes { result is :finished(_) }
 
+  proof if is_promised(question) { sizes.layers_fit(question) }
   layers = find_layers(question, max_bytes / sum_set.bytes_per_block) else return :cut_short
 
   var combinations = first_combinations(question, layers, max_offered + 1)
@@ -142,6 +145,8 @@ fn steps(question: Question, at: Size) -> List<Int> {
     }
   }
 
+  claim result.size <= 3
+
   item = question.items[at]
   item.allowed_uses(question.payment).map(use => share(item.document, use).units)
 }
@@ -159,8 +164,14 @@ fn spread(totals: SumSet, offsets: [Int]) -> SumSet {
     }
   }
 
+  claim if offsets.size <= 3 { result.block_count() <= 6 * totals.block_count() }
+
   var reached = SumSet.empty()
-  for offset in offsets { reached = reached.union(totals.shifted(offset)) }
+  for done, offset in offsets {
+    invariant reached.block_count() <= 2 * done * totals.block_count()
+
+    reached = reached.union(totals.shifted(offset))
+  }
 
   reached
 }
@@ -170,6 +181,7 @@ fn forward(question: Question, at: Size, before: SumSet) -> SumSet {
   proved require totals_fit(question) and covers(question, at, before)
   claim covers(question, at + 1, result)
   claim if all_reached(question, at, before) { all_reached(question, at + 1, result) }
+  claim result.block_count() <= 6 * before.block_count()
 
   spread(before, steps(question, at))
 }
@@ -179,6 +191,7 @@ fn backward(question: Question, at: Size, after: SumSet) -> SumSet {
   proved require totals_fit(question) and covers(question, at + 1, after)
   claim covers(question, at, result)
   claim if all_lead_on(question, at + 1, after) { all_lead_on(question, at, result) }
+  claim result.block_count() <= 6 * after.block_count()
 
   spread(after, steps(question, at).map(step => -step))
 }
@@ -199,10 +212,21 @@ spec fn are_bounds(question: Question, bounds: [Bounds]) -> Bool {
   }
 }
 
+// The bounds widen no faster than they can on a ledger of a promised size.
+spec fn are_close(question: Question, bounds: [Bounds]) -> Bool {
+  every to in 0..bounds.size {
+    every from in 0..=to {
+      (bounds[to].high - bounds[from].high) - (bounds[to].low - bounds[from].low)
+        <= span(question, to - from)
+    }
+  }
+}
+
 // For each count from 0 up, the least and the most that so many documents can add up to.
 fn running_bounds(question: Question) -> List<Bounds> {
   claim result.size == question.items.size + 1 and are_bounds(question, result)
   claim totals_fit(question)
+  claim if is_promised(question) { are_close(question, result) }
 
   var bounds: List<Bounds> = [Bounds { low: 0, high: 0 }]
   for at in 0..question.items.size {
@@ -224,6 +248,11 @@ fn within_reach(question: Question, bounds: [Bounds], count: Size, totals: SumSe
     if result.holds(total) { totals.holds(total) }
   }
 
+  claim result.block_count() <= totals.block_count()
+  claim if are_close(question, bounds) {
+    result.block_count() <= span(question, min(count, question.items.size - count)) / 64 + 2
+  }
+
   (so_far, all) = (bounds[count], bounds[question.items.size])
   target = question.payment.amount.units
   totals.near(
@@ -235,6 +264,9 @@ fn within_reach(question: Question, bounds: [Bounds], count: Size, totals: SumSe
 // Returns none if the layers need more than `max_blocks`.
 fn find_layers(question: Question, max_blocks: Size) -> List<SumSet>? {
   claim if result is some(found) { all_cover(question, found) and are_narrow(question, found) }
+  claim if is_promised(question) and max_blocks >= layers_limit(question, question.items.size - 1) {
+    result is not none
+  }
 
   count = question.items.size
   bounds = running_bounds(question)
@@ -256,18 +288,37 @@ fn find_layers(question: Question, max_blocks: Size) -> List<SumSet>? {
     // The front layers are reached from 0, and the back ones lead to the payment.
     invariant every at in back..=count { all_lead_on(question, at, layers[at]) }
 
+    invariant if is_promised(question) {
+      blocks
+        <= layers_limit(question, front)
+          + layers_limit(question, count - 1)
+          - layers_limit(question, back - 1)
+    }
+
+    proof sizes.few_are_reached(question, front, layers[front])
+    proof sizes.few_lead_on(question, back, layers[back])
+    spec smaller = min(layers[front].block_count(), layers[back].block_count())
     if layers[front].block_count() <= layers[back].block_count() {
+      proof if is_promised(question) {
+        sizes.next_is_small(question, front, back, front + 1, smaller)
+      }
+
       reached = forward(question, front, layers[front])
       front += 1
       layers[front] = within_reach(question, bounds, front, reached)
       blocks += layers[front].block_count()
     } else {
+      proof if is_promised(question) {
+        sizes.next_is_small(question, front, back, back - 1, smaller)
+      }
+
       reached = backward(question, back - 1, layers[back])
       back -= 1
       layers[back] = within_reach(question, bounds, back, reached)
       blocks += layers[back].block_count()
     }
 
+    proof sizes.layers_limit_grows(question, front, back - 1)
     if blocks > max_blocks { return none }
   }
 

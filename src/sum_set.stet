@@ -9,7 +9,7 @@ data Block { index: Index, bits: u64 }
 type Index = Int where -(1 << 57) <= it < 1 << 57
 
 pub type SumSet { blocks: List<Block> }
-  claim is_rising(@blocks)
+  claim is_rising(@blocks) and none_empty(@blocks)
 
 pub const bytes_per_block = 16
 
@@ -23,6 +23,10 @@ spec fn is_rising(blocks: [Block]) -> Bool {
   every later in 0..blocks.size {
     every earlier in 0..later { blocks[earlier].index < blocks[later].index }
   }
+}
+
+spec fn none_empty(blocks: [Block]) -> Bool {
+  every block in blocks { block.bits != 0 }
 }
 
 spec fn ends_by(blocks: [Block], index: Int) -> Bool {
@@ -89,13 +93,18 @@ pub fn SumSet.near(self, low: Int, high: Int) -> SumSet {
     if result.holds(sum) { @holds(sum) }
   }
 
+  claim result.block_count() <= min(@block_count(), max(high - low, 0) / 64 + 2)
+
   (first, last) = (low.floor_div(64), high.floor_div(64))
-  SumSet { blocks: @blocks.filter(block => first <= block.index <= last) }
+  blocks = @blocks.filter(block => first <= block.index <= last)
+  proof pigeonhole_in_range(blocks, block => block.index, first, max(first, last + 1))
+  SumSet { blocks }
 }
 
 // Adds `offset` to every sum.
 pub fn SumSet.shifted(self, offset: Int) -> SumSet {
   claim every sum: Int { result.holds(sum) == @holds(sum - offset) }
+  claim result.block_count() <= 2 * @block_count()
 
   (words, places) = (offset.floor_div(64), offset.floor_mod(64))
   var blocks = List<Block>()
@@ -122,6 +131,8 @@ pub fn SumSet.shifted(self, offset: Int) -> SumSet {
 fn add_last(edit blocks: List<Block>, block: Block) {
   proved require is_rising(blocks) and ends_by(blocks, block.index)
   claim is_rising(blocks) and ends_by(blocks, block.index)
+  claim blocks.size <= (old blocks).size + 1
+  claim if none_empty(old blocks) { none_empty(blocks) }
   claim every sum: Int {
     any_holds(blocks, sum) == (any_holds(old blocks, sum) or block_holds(block, sum))
   }
@@ -136,6 +147,7 @@ fn add_last(edit blocks: List<Block>, block: Block) {
 
 pub fn SumSet.union(self, other: SumSet) -> SumSet {
   claim every sum: Int { result.holds(sum) == (@holds(sum) or other.holds(sum)) }
+  claim result.block_count() <= @block_count() + other.block_count()
 
   var blocks = List<Block>(), mine = 0, theirs = 0
   while mine < @blocks.size or theirs < other.blocks.size {
@@ -150,6 +162,8 @@ pub fn SumSet.union(self, other: SumSet) -> SumSet {
     invariant every sum: Int {
       if any_holds(blocks, sum) { @holds(sum) or other.holds(sum) }
     }
+
+    invariant blocks.size <= mine + theirs
 
     is_mine_next = theirs == other.blocks.size
       or (mine < @blocks.size and @blocks[mine].index <= other.blocks[theirs].index)
@@ -200,4 +214,17 @@ proof fn shift_splits(block: Block, offset: Int) {
           and sum.floor_div(64) == index + 1
           and is_set(block.bits >> (64 - places), sum.floor_mod(64))))
   }
+}
+
+// Each block has a sum that no other has.
+pub proof fn no_more_blocks_than_sums(set: SumSet, sums: [Int]) {
+  require every sum: Int {
+    if set.holds(sum) { sums.has(sum) }
+  }
+
+  claim set.block_count() <= sums.size
+
+  prove every block in set.blocks { set.holds(least_sum(block)) }
+
+  pigeonhole(set.blocks, block => least_sum(block), sums)
 }
