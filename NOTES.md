@@ -32,6 +32,7 @@
     except where a rule below needs it to differ.
 17. A file that has rows is never taken for one that has only headings.
 18. If my headings are good, what's in the rows never gets them blamed, and a good file always loads.
+19. At the sizes that README.md promises, the search isn't cut short unless I lower the memory.
 
 ## Other rules that a user would notice
 - An earned discount needn't have been taken, so the invoice is tried both in full and less its

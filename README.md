@@ -108,10 +108,11 @@ longer an exception.
 
 ## When the search is cut short
 
-Five dozen documents of up to 20,000 each, or three dozen of up to 100,000, take about a second.
-With more or larger ones, the search may outgrow its tables. It then says so, lists every document
-as "Not known" and offers no combination. Pin or exclude some documents, or raise `--memory` from
-its 256 MB. The whole program can take two or three times that.
+Five dozen documents of up to 20,000 each, or three dozen of up to 100,000, take about two seconds
+at most, whatever their discounts and the payment. With more or larger ones, or a lower `--memory`,
+the search may outgrow its tables. It then says so, lists every document as "Not known" and offers
+no combination. Pin or exclude some documents, or raise `--memory` from its 512 MB. The whole
+program can take two or three times that.
 
 `s` still works then, and its preview warns that other combinations may fit. It takes under a second
 for five dozen documents of up to 100,000, with up to eight credit notes and three invoices a day.
@@ -140,6 +141,8 @@ fails, there's a message and exit code 1, and no screen or explanation follows.
   That includes the combinations that aren't offered.
 - Every document is listed. If two combinations that fit treat it differently, it's in doubt.
 - The labels and the count are "not known" if the search is cut short, and only then.
+- The default `--memory` is enough for any 60 documents of up to 20,000 each, and any 36 of up to
+  100,000. Given that much, the search isn't cut short on them.
 
 **The suggestions,** unless their search says that it was cut short:
 
@@ -180,14 +183,16 @@ on the screen.
 
 ## What's only tested
 
-- That a search finishes when it has enough memory, and the order in which combinations are offered.
-  The search is compared with trying everything, on up to 32 documents of up to 2,520 each.
+- That `--memory` is what the search is given, and the order in which combinations are offered. The
+  search is compared with trying everything, on up to 32 documents of up to 2,520 each. Its time was
+  measured by hand.
 - That the search for suggestions finishes in good time. Its memory is estimated, and was measured
   by hand. Its list is also compared with trying everything, on up to 24 documents.
 - The words for each exception, and the warning that other combinations may fit.
-- Reading the files, which includes putting their rows together in order, rounding a percentage, and
-  refusing a document that's listed twice, a second currency or discounts under another heading.
-  Which file and line a message names is only tested too.
+- Reading the files, which includes finding each one's separator, putting their rows together in
+  order, rounding a percentage, and refusing other line ends, a document that's listed twice, a
+  second currency or discounts under another heading. Which file and line a message names is only
+  tested too.
 - Which command each key gives, where the cursor and the arrows go, and the drawing of the screens.
 - How amounts are written, the explanation's layout, dates and notes on discount terms, the rest of
   its wording, and that the text which you confirmed is what reaches standard output.

@@ -21,7 +21,7 @@ import ./view
 data Options {
   files: Files,
   supplier: Text?,          // address the explanation to this name
-  memory: Megabytes = 256,  // cut a search short once its tables pass this size
+  memory: Megabytes = 512,  // cut a search short once its tables pass this size
 }
 
 Options is cli.Cli {

@@ -4,6 +4,7 @@ import sockets { FakeSignals }
 import system { FakeDisk, FakeEnv, FakeLog, FakeStdin, FakeStdout }
 import unix { FakeTerminal }
 import extra/tui
+import ./ledger { Money }
 
 const ledger_text = """
   type,reference,date,amount,discount,discount_by
@@ -574,4 +575,18 @@ test "so is a cell too many, under a heading that has a comma" {
     expect refusal_of("{file};x")
       == "covered: a row has a different number of cells than the header, on line 3"
   }
+}
+
+// test/run.stet searches this ledger with no options.
+test "a low --memory is kept, even on a ledger of a promised size" {
+  var text = "type,reference,date,amount,discount,discount_by\npayment,P,2026-03-25,500000.00,,"
+  percent = each(4, 5, 10)
+  for number in 0..60 {
+    amount = Money.units(1_500_000 + number * number * number * 7919 % 500_000)
+    text.add("\ninvoice,I{number},2026-03-01,{amount},{percent}%,2026-03-31")
+  }
+
+  save("ledger.csv", text)
+  list = screen_after("ledger.csv --memory 1", "\r")
+  expect list.contains("The search was cut short") and list.contains("Not known (60)")
 }

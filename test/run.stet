@@ -64,6 +64,19 @@ fn save_discounted(percent: Int) {
   io.save("ledger.csv", "{text}payment,BACS 7,2026-03-25,500000.00,,\n")
 }
 
+// Saves the kind of ledger that needs the largest tables. Every invoice is near the limit and has
+// earned a discount of any size, and the payment is for half of their total.
+fn save_hardest(count: Int, max_cents: Int) {
+  var rng = random.new(7), text = "type,reference,date,amount,discount,discount_by\n"
+  for number in 0..count {
+    cents = max_cents - rng.below(max_cents / 100)
+    (amount, off) = (Money.units(cents), Money.units(1 + rng.below(cents - 1)))
+    text.add("invoice,I{number},2026-03-01,{amount},{off},2026-03-31\n")
+  }
+
+  io.save("ledger.csv", "{text}payment,BACS 7,2026-03-25,{Money.units(count * max_cents / 2)},,\n")
+}
+
 // Saves each row of the ledger in a file of its own, and returns their names.
 fn split_ledger() -> List<Text> {
   lines = io.read_text("ledger.csv").lines().map(line => "{line}\n")
@@ -87,7 +100,7 @@ fn wait_for(terminal: net.Conn, edit screen: tui.Pane, text: Str) {
 
 // Types each step's keys and waits for its text, and then types `last`, which has to end the
 // program. Returns what's left on the terminal.
-fn play(steps: [(Str, Str)], last: Str, arguments: [Text] = ["ledger.csv"]) -> Text {
+fn play(steps: [(Str, Str)], last: Str, files: [Text] = ["ledger.csv"]) -> Text {
   program = settings.program("PROGRAM") else panic("PROGRAM isn't set")
   options = exec.Start {
     input: :terminal,
@@ -97,7 +110,7 @@ fn play(steps: [(Str, Str)], last: Str, arguments: [Text] = ["ledger.csv"]) -> T
     input_permit: exec.any_input(),
   }
 
-  command: Command = "{program} {exec.any_argument(arguments)}"
+  command: Command = "{program} {exec.any_argument(files)}"
   :started(child) = exec.start(command, options) else panic("it didn't start")
   terminal = Exec.stream(child, :input) else panic("it has no terminal")
   var screen = tui.Pane.new(80, terminal_rows, 0)
@@ -151,9 +164,10 @@ fn main() {
     _ = play([("\r", "More than 200"), ("", "In some combinations (60)")], "q")
   }
 
-  _ = play([("\r", "The search was cut short"), ("", "Not known (60)")], "q", [
-    "ledger.csv", "--memory", "1",
-  ])
+  for (count, max_cents) in [(60, 2_000_000), (36, 10_000_000)] {
+    save_hardest(count, max_cents)
+    _ = play([("\r", "More than 200"), ("", "In some combinations ({count})")], "q")
+  }
 
   _ = save_ledger(1_000_000_000_000)
   _ = play([("\r", "Not known (60)"), ("\r", "There's no combination to print")], "q")
