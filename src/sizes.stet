@@ -55,10 +55,8 @@ pub proof fn layers_fit(question: Question) {
 
   if question.items.size <= 36 {
     layers_limit_grows(question, question.items.size - 1, 35)
-    prove layers_limit(question, 35) <= enough_bytes / sum_set.bytes_per_block
   } else {
     layers_limit_grows(question, question.items.size - 1, 59)
-    prove layers_limit(question, 59) <= enough_bytes / sum_set.bytes_per_block
   }
 }
 
@@ -85,11 +83,6 @@ spec fn tripled(totals: [Int], one: Int, other: Int) -> [Int] {
   totals + totals.map(total => total + one) + totals.map(total => total + other)
 }
 
-proof fn tripled_has(totals: [Int], one: Int, other: Int, total: Int) {
-  require totals.has(total) or totals.has(total - one) or totals.has(total - other)
-  claim tripled(totals, one, other).has(total)
-}
-
 // Lists what the first `count` documents can add up to, once for each way to use them.
 spec fn totals_reached(question: Question, count: Int) -> [Int] {
   claim result.size <= ways(count)
@@ -109,7 +102,6 @@ proof fn reached_is_listed(question: Question, count: Int, total: Int) {
     reached_is_listed(question, count - 1, total)
     reached_is_listed(question, count - 1, total - full)
     reached_is_listed(question, count - 1, total - less)
-    tripled_has(totals_reached(question, count - 1), full, less, total)
   }
 }
 
@@ -134,7 +126,6 @@ proof fn leading_on_is_listed(question: Question, count: Int, total: Int) {
     leading_on_is_listed(question, count + 1, total)
     leading_on_is_listed(question, count + 1, total + full)
     leading_on_is_listed(question, count + 1, total + less)
-    tripled_has(totals_leading_on(question, count + 1), -full, -less, total)
   }
 }
 
@@ -178,6 +169,5 @@ pub proof fn next_is_small(question: Question, front: Int, back: Int, next: Int,
   claim min(6 * smaller, span(question, min(next, question.items.size - next)) / 64 + 2)
     <= layer_limit(question, next)
 
-  ways_grow(front + 1, next)
   ways_grow(question.items.size - back + 1, most_documents(question) - next)
 }

@@ -224,7 +224,5 @@ pub proof fn no_more_blocks_than_sums(set: SumSet, sums: [Int]) {
 
   claim set.block_count() <= sums.size
 
-  prove every block in set.blocks { set.holds(least_sum(block)) }
-
   pigeonhole(set.blocks, block => least_sum(block), sums)
 }
