@@ -35,7 +35,8 @@ break has to be quoted.
 
 Lines have to end in LF or CRLF. A file whose lines end in a lone CR is refused, and so is one with
 U+000B, U+000C, U+001E, U+0085, U+2028 or U+2029 in a heading. Those six do no harm in an ignored
-cell of a later row.
+cell of a later row. A file whose lines end in yet another character, such as U+001C, may pass as
+only headings.
 
 Name one file or several, to work on all of their documents and payments together:
 
