@@ -291,7 +291,7 @@ fn save_three_files() {
 // Types the keys, and then quits if they haven't ended the program. Returns the exit code.
 fn run_with(arguments: Str, keys: Str) -> u8 {
   run_as_written()
-  Env.arguments = arguments.words().map(word => "{word}")
+  Env.arguments = arguments.split(' ').filter(word => not word.is_empty()).map(word => "{word}")
   Stdin.after(1s, keys)
   Stdin.after(2s, "q")
   main()
@@ -589,4 +589,112 @@ test "a low --memory is kept, even on a ledger of a promised size" {
   save("ledger.csv", text)
   list = screen_after("ledger.csv --memory 1", "\r")
   expect list.contains("The search was cut short") and list.contains("Not known (60)")
+}
+
+test "a payment that's in two files is listed twice, and each keeps its own marks" {
+  save("good.csv", good_text)
+  save("p.csv", "{plain_headings}payment,P,2026-03-20,100")
+  (keys, lines) = each(
+    ("", "> 2026-03-20 100.00 P\n2026-03-20 100.00 P\n"),
+    ("\rx", "In no combination (1)\n> excluded A "),
+    ("\rx\x1b[27u\x1b[B\r", "Exactly one combination fits."),
+    ("\rx\x1b[27u\x1b[B\r", "In every combination (1)\n> every A "),
+  )
+  expect screen_after("good.csv p.csv", keys).contains(lines)
+}
+
+// Its third line is blank, apart from the note.
+fn noted_file(note: Str) -> Text {
+  """
+    type,reference,date,amount,note
+    invoice,A,2026-03-01,100,
+    ,,,,{note}
+    payment,P,2026-03-20,100,
+    """
+}
+
+test "a row that has text in an ignored cell alone is refused" {
+  expect refusal_of(noted_file("checked"))
+    == "covered: line 3: the type has to be invoice, credit note or payment"
+}
+
+test "a row whose cells are all blank is skipped" {
+  expect list_for(noted_file("")).contains("Exactly one combination fits.")
+}
+
+test "an unusual line end is reported on line 1, and before a missing column" {
+  expect refusal_of("\n\ntype,reference,date,no\u{2028}te")
+    == "covered: line 1: there's an unusual line end in the headings, but lines have to end in LF "
+      + "or CRLF"
+}
+
+// Saves an invoice in EUR, and a payment that has USD under this heading.
+fn save_two_currencies(heading: Str) {
+  save("a.csv", "type,reference,date,amount,currency\ninvoice,A,2026-03-01,100,EUR")
+  save("b.csv", "type,reference,date,amount,{heading}\npayment,P,2026-03-20,100,USD")
+}
+
+test "a column headed Currency code isn't read as a currency" {
+  save_two_currencies("Currency code")
+  expect screen_after("a.csv b.csv", "\r").contains("Exactly one combination fits.")
+}
+
+test "a column headed Currency is held to an earlier file's currency" {
+  save_two_currencies("Currency")
+  expect refusal_for("a.csv b.csv")
+    == `covered: b.csv: line 2: the currency is "USD", but it's "EUR" in an earlier file. `
+      + "The files can have only one currency between them"
+}
+
+test "an exception tells a later credit note from the invoice that has its reference" {
+  save(
+    "ledger.csv",
+    """
+      type,reference,date,amount
+      invoice,7,2026-03-01,100
+      CREDIT_NOTE,7,2026-03-25,30
+      payment,P,2026-03-20,70
+      """,
+  )
+  screen = screen_after("ledger.csv", "\rs")
+  expect screen.contains("1 of 1\n> 1 exception 2 documents invoices of 2026-03-01 to 2026-03-01\n")
+  expect screen.contains("Exception: has credit note 7, dated later than the payment\n")
+}
+
+// Only A and E fit. A is scattered, and E is scattered, a missed discount and later.
+const four_exceptions = """
+  type,reference,date,amount,discount,discount_by
+  invoice,A,2026-03-01,100,,
+  invoice,B,2026-03-02,1000,,
+  invoice,C,2026-03-03,1000,,
+  invoice,D,2026-03-04,1000,,
+  invoice,E,2026-03-25,200,2%,2026-03-31
+  payment,P,2026-03-20,300,,
+  """
+
+test "one invoice can be three exceptions, and leave nothing to suggest" {
+  save("ledger.csv", four_exceptions)
+  screen = screen_after("ledger.csv", "\rs")
+  expect screen.contains("Exactly one combination fits.")
+  expect screen.contains("There's nothing to suggest")
+}
+
+test "pinning that takes away an invoice's exceptions brings a suggestion" {
+  save("ledger.csv", four_exceptions)
+  (pin, count) = each(("p", 3), ("f", 2))
+  screen = screen_after("ledger.csv", "\r\x1b[B{pin}s")
+  expect screen.contains("1 of 1\n> {count} exceptions 2 documents")
+  expect screen.contains("2026-03-01 100.00 Invoice A\n2026-03-25 200.00 Invoice E\n")
+}
+
+test "a line break in the supplier's name doesn't start a new line" {
+  save("good.csv", good_text)
+  expect printed_for("good.csv --supplier Acme\nLtd")
+    .starts_with("To: Acme\u{fffd}Ltd\n\nOur payment P of 100.00 on 2026-03-20 covered:\n")
+}
+
+test "--memory 0 is a usage error" {
+  save("good.csv", good_text)
+  expect run_with("good.csv --memory 0", "") == 2 and Stdout.out.is_empty()
+  expect Log.lines == ["covered: --memory must be 1 to 1073741824 (see --help)"]
 }
