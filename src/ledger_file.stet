@@ -4,9 +4,10 @@ import csv
 import printf
 import time { Date }
 import unicode
+import ./file_error { Error, Problem }
 import ./ledger { Discount, Document, Kind, Ledger, Money, Payment }
-
-type Percent = Decimal(4)
+import ./look_alike { as_name, as_read }
+import ./numbers { discount_amount, parse_money }
 
 // The search adds and subtracts a few totals of this size, in 64 bits of cents.
 const max_total: Money = 10_000_000_000_000_000
@@ -19,62 +20,6 @@ const line_ends = ascii_set("\r\n")
 
 // Some programs end their lines with these, but in CSV they're part of a cell.
 const unusual_line_ends: List<Text> = ["\u{b}", "\u{c}", "\u{1e}", "\u{85}", "\u{2028}", "\u{2029}"]
-
-const minus_sign: Char = '\u{2212}'
-
-pub table Problem    | message: Str {
-  bad_type           | "the type has to be invoice, credit note or payment"
-  no_reference       | "the reference is blank"
-  bad_reference      | "the reference has a control character in it"
-  repeated_reference | "that document is already listed, and mustn't be counted twice"
-  bad_date           | "the date has to be a real one, written like 2026-03-31"
-  bad_amount         | "the amount has to be written like 1234.50 or 1,234.50"
-  zero_amount        | "the amount is zero"
-  negative_invoice   | "an invoice can't be negative, so list it as a credit note"
-  mixed_signs        | "the sign differs from earlier rows of this type, so it may be a reversal"
-  too_large          | "the amounts are too large to add up"
-  bad_discount       | "the discount has to be written like 2% or 12.50, and be below the amount"
-  bad_deadline       | "a discount needs a discount_by date, written like 2026-03-31"
-  deadline_alone     | "there's a discount_by date but no discount"
-  misplaced_discount | "only an invoice can have a discount"
-}
-
-pub type Error =
-  | not_csv(csv.ParseError)
-  | unusual_line_end
-  | missing_column(Text)
-  | repeated_column(Text)
-  | unread_discounts(heading: Text)
-  | bad_row(line: Int, problem: Problem)
-  | mixed_currencies(line: Int, found: Text, first: Text)
-  | currency_of_another_file(line: Int, found: Text, earlier: Text)
-  | no_documents
-  | no_payments
-
-pub fn Error.message(self) -> Text {
-  match self {
-    :not_csv(reason) => "{reason}"
-    :unusual_line_end =>
-      "line 1: there's an unusual line end in the headings, but lines have to end in LF or CRLF"
-    :missing_column(name) => "the first line has to name a column \"{name}\""
-    :repeated_column(name) => "the first line names two columns \"{name}\""
-    :unread_discounts(heading) => "the column \"{heading}\" would be ignored. Discounts are read "
-      + "from \"discount\" and \"discount_by\", and a percentage needs its % sign"
-    :bad_row(line, problem) => "line {line}: {problem.message}"
-    :mixed_currencies(line, found, first) => "line {line}: the currency is {currency_text(found)}, "
-      + "but it's {currency_text(first)} on the first document or payment. A file can have only "
-      + "one currency"
-    :currency_of_another_file(line, found, earlier) =>
-      "line {line}: the currency is {currency_text(found)}, but it's {currency_text(earlier)} in "
-        + "an earlier file. The files can have only one currency between them"
-    :no_documents => "there are no invoices or credit notes"
-    :no_payments => "there are no payments"
-  }
-}
-
-fn currency_text(currency: Str) -> Text {
-  if as_read(currency).is_empty() { "blank" } else { "\"{currency}\"" }
-}
 
 type RowType = document(Kind) | payment
 
@@ -224,22 +169,6 @@ fn column_names(headings: [Text]) -> List<Text> {
 // An optional column is read as blank if the file doesn't have it.
 fn cell(row: Map<Text, Text>, column: Str) -> Text { unicode.trim(row.get(column) else "") }
 
-// The text as a person would read it, for comparing. Pasting from a PDF or a web page brings in
-// invisible characters, and other kinds of space and hyphen.
-fn as_read(text: Str) -> Text {
-  var visible = ""
-  for char in unicode.nfkc(text).chars {
-    if unicode.is_default_ignorable(char) { continue }
-    is_dash = unicode.category(char) == :dash_punctuation or char == minus_sign
-    visible.push_char(if is_dash { '-' } else { char })
-  }
-
-  unicode.name_key(unicode.words(visible).join(" "))
-}
-
-// A heading or a currency, for comparing.
-fn as_name(text: Str) -> Text { as_read(text).replace(" ", "_") }
-
 fn Rows.add(edit self, row: Map<Text, Text>, line: Int) {
   type_of_row = row_type(as_read(cell(row, "type"))) else fail Problem.bad_type
 
@@ -260,6 +189,7 @@ fn Rows.add(edit self, row: Map<Text, Text>, line: Int) {
     :payment => @ledger.payments.push(Payment { reference, date, amount })
     :document(kind) => {
       if not @references.add((kind, as_read(reference))) { fail Problem.repeated_reference }
+
       @ledger.documents.push(Document { kind, reference, date, amount, discount })
     }
   }
@@ -297,21 +227,6 @@ fn Rows.take_amount(edit self, type_of_row: RowType, text: Str) -> Money {
   written.abs()
 }
 
-// A Decimal's own `read` allows an exponent. But 1e1 is a slip, and 1E+11 is what a spreadsheet
-// writes once it has dropped some digits.
-fn parse_number<D: Decimal>(text: Str) -> D? {
-  if text.bytes.any(byte => byte.is_letter()) { none } else { D.read(text) }
-}
-
-// 12,50 isn't 1250, 0,500 isn't 500, and 1.500 may mean 1500.
-fn parse_money(text: Str) -> Money? {
-  if text.cut('.') is (_, some(decimals)) and decimals.size > 2 { return none }
-  plain = text.replace(",", "")
-  if text != plain and text != plain.with_commas() { return none }
-  if text != plain and text.trim_prefix("-").trim_prefix("+").starts_with("0") { return none }
-  parse_number<Money>(plain)
-}
-
 fn parse_discount(full: Money, text: Str, deadline_text: Str) -> Discount? {
   if text.is_empty() {
     if not deadline_text.is_empty() { fail Problem.deadline_alone }
@@ -324,11 +239,4 @@ fn parse_discount(full: Money, text: Str, deadline_text: Str) -> Discount? {
 
   deadline = Date.parse(deadline_text) else fail Problem.bad_deadline
   Discount { amount, deadline }
-}
-
-fn discount_amount(full: Money, text: Str) -> Money? {
-  digits = text.strip_suffix("%") else return parse_money(text)
-  percent = try parse_number<Percent>(digits.trim())
-  if percent < 0 { return none }
-  full.mul_div_decimal(percent, Percent(100), :half_up)
 }

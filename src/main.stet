@@ -8,6 +8,7 @@ import system
 import terminal
 import extra/term_ui as ui
 import ./app { App }
+import ./file_error
 import ./ledger { Ledger }
 import ./ledger_file
 import ./question { Question }
@@ -78,7 +79,7 @@ fn load(files: [cli.File]) -> Ledger {
       if files.size == 1 { fail e }
       message = match e {
         io.Error(reason) => reason.unquoted()
-        ledger_file.Error(reason) => "{file.text()}: {reason.message()}"
+        file_error.Error(reason) => "{file.text()}: {reason.message()}"
       }
 
       fail BadFile { message }
@@ -112,7 +113,7 @@ fn main() -> u8 {
   loaded = load(options.files) catch e {
     return match e {
       io.Error(reason) => io.report(1, "covered: {reason}")
-      ledger_file.Error(reason) => io.report(1, "covered: {system.unquoted_line(reason.message())}")
+      file_error.Error(reason) => io.report(1, "covered: {system.unquoted_line(reason.message())}")
       BadFile(bad) => io.report(1, "covered: {system.unquoted_line(bad.message)}")
     }
   }
