@@ -4,22 +4,16 @@ import csv
 import printf
 import time { Date }
 import unicode
+import ./columns
+import ./dialect
 import ./file_error { Error, Problem }
 import ./ledger { Discount, Document, Kind, Ledger, Money, Payment }
 import ./look_alike { as_name, as_read }
 import ./numbers { discount_amount, parse_money }
+import ./sheet { Sheet }
 
 // The search adds and subtracts a few totals of this size, in 64 bits of cents.
 const max_total: Money = 10_000_000_000_000_000
-
-const required_columns: List<Text> = ["type", "reference", "date", "amount"]
-const optional_columns: List<Text> = ["discount", "discount_by", "currency"]
-
-const separators: List<csv.Separator> = [',', ';', '\t', '|']
-const line_ends = ascii_set("\r\n")
-
-// Some programs end their lines with these, but in CSV they're part of a cell.
-const unusual_line_ends: List<Text> = ["\u{b}", "\u{c}", "\u{1e}", "\u{85}", "\u{2028}", "\u{2029}"]
 
 type RowType = document(Kind) | payment
 
@@ -46,14 +40,9 @@ pub fn Rows.new() -> Rows { Rows {} }
 
 // If the file is refused, some of its rows may have been added.
 pub fn Rows.add_file(edit self, text: Str) {
-  if has_unusual_line_end(text) { fail Error.unusual_line_end }
+  if dialect.has_unusual_line_end(text) { fail Error.unusual_line_end }
 
-  @add_rows(text, separator_of(text))
-}
-
-fn Rows.add_rows(edit self, text: Str, separator: csv.Separator) {
-  @file = FileStyle {}
-  @read_rows(text, separator) catch csv.ParseError(reason) { fail Error.not_csv(reason) }
+  @read_rows(text, separator_of(text))
 }
 
 // Returns the documents and the payments, each oldest first, and then in the order they were read.
@@ -67,103 +56,41 @@ pub fn Rows.into_ledger(take self) -> Ledger {
   ledger
 }
 
-// The headings as this separator divides them, or none if they aren't valid CSV that way.
-fn headings_by(text: Str, separator: csv.Separator) -> List<Text>? {
-  var reader = csv.reader(text, separator)
-  has_row = reader.next() catch _ { return none }
-  if has_row { reader.row } else { [] }
-}
-
-// Says whether there's one in the headings, which would then take in the rows after it. Next to a
-// quote, it makes the headings unreadable. So this asks whether they'd differ with LF in its place.
-fn has_unusual_line_end(text: Str) -> Bool {
-  var with_lf: Text = text
-  for end in unusual_line_ends { with_lf = with_lf.replace(end, "\n") }
-  separators.any(separator => headings_by(text, separator) != headings_by(with_lf, separator))
-}
-
-// The separator by which the headings name the most required columns. `csv.guess_separator` goes by
-// the rows too, so an address or a bad row can mislead it.
+// The rows only have a say if the headings leave several separators to choose from.
 fn separator_of(text: Str) -> csv.Separator {
-  likeliest = separators.sorted_by(separator => {
-    headings = rough_headings(text, separator)
-    (missing_columns(headings).size, -headings.size)
-  })
-
-  // The rows only have a say if several separators find all of the columns.
-  rivals =
-    likeliest.filter(separator => missing_columns(rough_headings(text, separator)).is_empty())
-  if rivals.size < 2 { return likeliest[0] }
-  rivals.max_by(separator => progress(text, separator)) else panic("there are several")
+  likely = dialect.likely_separators(text)
+  if likely is [only] { return only }
+  likely.max_by(separator => progress(text, separator)) else panic("one is always likely")
 }
 
-// Divides the headings, and drops their quotes. This gives an answer even if they aren't valid CSV,
-// so that the reader can be given the right separator, and say what's really wrong with them.
-fn rough_headings(text: Str, separator: csv.Separator) -> List<Text> {
-  var headings: List<Text> = [""], is_quoted = false
-  for char in text.trim_prefix("\u{feff}").trim_chars(line_ends).chars {
-    match char {
-      '"' => is_quoted = not is_quoted
-      '\r' | '\n' if not is_quoted => break
-      _ if char == Char(separator) and not is_quoted => headings.push("")
-      else => headings[headings.size - 1].push_char(char)
-    }
-  }
+// How far a file can be read: the line that stops it, and whether that line could at least be
+// divided into its cells. More is further.
+data Progress { line: Int, has_cells: Bool }
 
-  headings
-}
+Progress is Ordered
 
-// How far the file can be read with this separator: the line that stops it, and whether that line
-// could at least be divided into its cells.
-fn progress(text: Str, separator: csv.Separator) -> (Int, Bool) {
+fn progress(text: Str, separator: csv.Separator) -> Progress {
   var rows = Rows.new()
-  rows.add_rows(text, separator) catch e {
+  rows.read_rows(text, separator) catch e {
     return match e {
-      :not_csv(reason) => (reason.line, false)
-      :bad_row(line, _) | :mixed_currencies(line, _, _) => (line, true)
-      else => (1, true)
+      :not_csv(reason) => Progress { line: reason.line, has_cells: false }
+      :bad_row(line, _) | :mixed_currencies(line, _, _) => Progress { line, has_cells: true }
+      else => Progress { line: 1, has_cells: true }
     }
   }
 
-  (Int.max_value(), true)
+  Progress { line: Int.max_value(), has_cells: true }
 }
 
-// `csv.named_reader` would refuse a file in which two of the ignored columns have the same name.
 fn Rows.read_rows(edit self, text: Str, separator: csv.Separator) {
-  var reader = csv.reader(text, separator)
-  names = column_names(if reader.next() { reader.row } else { [] })
-  while reader.next() {
-    if reader.row.size != names.size {
-      fail csv.ParseError { line: reader.line, kind: :wrong_cell_count }
-    }
-
-    // A spreadsheet saves an empty row as a line of commas.
-    if reader.row.all(each => each.is_blank()) { continue }
-
+  var sheet = Sheet.open(text, separator)
+  names = columns.checked_names(sheet.headings)
+  @file = FileStyle {}
+  while sheet.next_row() {
     var row = Map<Text, Text>()
-    for at, name in names { row[name] = reader.row[at] }
-    @add(row, reader.line) catch Problem(problem) { fail Error.bad_row(reader.line, problem) }
+    for at, name in names { row[name] = sheet.cells()[at] }
+    @add(row, sheet.line()) catch Problem(problem) { fail Error.bad_row(sheet.line(), problem) }
   }
-}
-
-fn missing_columns(headings: [Text]) -> List<Text> {
-  names = headings.map(heading => as_name(heading))
-  required_columns.filter(name => not names.has(name))
-}
-
-fn column_names(headings: [Text]) -> List<Text> {
-  if missing_columns(headings).first() is some(name) { fail Error.missing_column(name) }
-
-  names = headings.map(heading => as_name(heading))
-  for name in required_columns + optional_columns {
-    if names.count(each => each == name) > 1 { fail Error.repeated_column(name) }
-  }
-
-  // `discount_by` is read even by itself, and a date in it is then refused with its row.
-  unread = names.find_where(name => name.contains("discount") and name != "discount_by")
-  if not names.has("discount") and unread is some(at) { fail Error.unread_discounts(headings[at]) }
-
-  names
 }
 
 // An optional column is read as blank if the file doesn't have it.
