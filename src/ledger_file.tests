@@ -1,6 +1,7 @@
 import random { Rng }
 import unicode
 import ./drawn { days, one_of }
+import ./ledger { Ledger, Money }
 import ./samples { parse_files }
 
 const header = "type,reference,date,amount,discount,discount_by\n"

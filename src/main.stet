@@ -10,6 +10,7 @@ import extra/term_ui as ui
 import ./app { App }
 import ./file_error
 import ./ledger { Ledger }
+import ./ledger_builder { LedgerBuilder }
 import ./ledger_file
 import ./question { Question }
 import ./search
@@ -68,14 +69,14 @@ fn load(files: [cli.File]) -> Ledger {
   claim if succeeds {
     every file in files {
       any io.read_text(path, _) returned text {
-        path == file.path() and any ledger_file.Rows.add_file(_, added) returned _ { added == text }
+        path == file.path() and any ledger_file.read_into(_, added) returned _ { added == text }
       }
     }
   }
 
-  var rows = ledger_file.Rows.new()
+  var builder = LedgerBuilder.new()
   for file in files {
-    rows.add_file(io.read_text(file.path())) catch e {
+    ledger_file.read_into(edit builder, io.read_text(file.path())) catch e {
       if files.size == 1 { fail e }
       message = match e {
         io.Error(reason) => reason.unquoted()
@@ -86,7 +87,7 @@ fn load(files: [cli.File]) -> Ledger {
     }
   }
 
-  rows.into_ledger()
+  builder.finish()
 }
 
 fn print(text: Str) -> u8 {

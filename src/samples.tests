@@ -1,7 +1,8 @@
 // Short ways to write documents and payments in tests. Every date is a day of March 2026.
 import time { Date }
 import ./ledger { Discount, Document, Ledger, Money, Payment }
-import ./ledger_file { Rows }
+import ./ledger_builder { LedgerBuilder }
+import ./ledger_file
 
 pub fn march(day: Int) -> Date { Date.of(2026, 3, day) else panic("March has no day {day}") }
 
@@ -36,7 +37,7 @@ pub fn daily_invoices(amounts: [Money]) -> List<Document> {
 
 // Reads a ledger from the text of each of its files.
 pub fn parse_files(files: [Text]) -> Ledger {
-  var rows = Rows.new()
-  for text in files { rows.add_file(text) }
-  rows.into_ledger()
+  var builder = LedgerBuilder.new()
+  for text in files { ledger_file.read_into(edit builder, text) }
+  builder.finish()
 }
