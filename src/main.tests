@@ -5,6 +5,7 @@ import system { FakeDisk, FakeEnv, FakeLog, FakeStdin, FakeStdout }
 import unix { FakeTerminal }
 import extra/tui
 import ./ledger { Money }
+import ./screens { down, enter, escape, right, squeezed }
 
 const ledger_text = """
   type,reference,date,amount,discount,discount_by
@@ -28,18 +29,58 @@ with Env = FakeEnv { vars: Map(), arguments: ["ledger.csv"] },
   Stdout, Console = FakeStdout.new(),
   Terminal = FakeTerminal.new()
 
-test "q quits, and the terminal is put back" {
-  // If the q were lost, the program would rightly keep running.
-  run_as_written()
-  Stdin.after(1s, "\r")
+const ctrl_c = "\x03"
+
+// A plain Esc would be read as Alt if another key came with it.
+const unambiguous_escape = "\x1b[27u"
+
+// The program sends this to leave its own screen, and go back to the shell's.
+const leave_screen = "\x1b[?1049l"
+
+fn save(name: Str, text: Str) { Fs.files[name] = copy text.bytes }
+
+// Types the keys, and then quits if they haven't ended the program. Returns the exit code.
+fn run_with(arguments: Str, keys: Str) -> u8 {
+  run_as_written()  // If the q were lost, the program would rightly keep running.
+  Env.arguments = arguments.split(' ').filter(word => not word.is_empty()).map(word => "{word}")
+  Stdin.after(1s, keys)
   Stdin.after(2s, "q")
-  expect main() == 0 and Terminal.mode is :normal
+  main()
+}
+
+// Returns what's on the screen after these keys.
+fn screen_after(arguments: Str, keys: Str) -> Text {
+  expect run_with(arguments, keys) == 0 and Log.lines.is_empty()
+  var pane = tui.Pane.new(80, 24, 0)
+  _ = pane.push(Stdout.out.cut_bytes(leave_screen).0)
+  squeezed(pane.frame(0).text())
+}
+
+// What the program printed once it had left its screen.
+fn printed() -> Text {
+  Stdout.out.cut_bytes(leave_screen).1?.utf8() else panic("the screen wasn't left")
+}
+
+// Returns the explanation for the first payment's first combination.
+fn printed_for(arguments: Str) -> Text {
+  expect run_with(arguments, enter.repeat(3)) == 0 and Log.lines.is_empty()
+  printed()
+}
+
+// Returns the message that the files are refused with, which has to be all that's printed.
+fn refusal_for(arguments: Str) -> Text {
+  expect run_with(arguments, enter.repeat(3)) == 1 and Stdout.out.is_empty() and Log.lines.size == 1
+  Log.lines[0]
+}
+
+test "q quits, and the terminal is put back" {
+  expect run_with("ledger.csv", enter) == 0 and Terminal.mode is :normal
   expect Stdout.out.contains("Exactly one combination")
 }
 
 test "Ctrl-C isn't a success" {
   run_as_written()
-  Stdin.after(1s, "\x03")
+  Stdin.after(1s, ctrl_c)
   expect main() == 130
 }
 
@@ -56,25 +97,21 @@ test "it says so if there's no terminal" {
 }
 
 test "it names the line of a bad row" {
-  run_as_written()
-  Fs.files["ledger.csv"] = copy ledger_text.replace("55.00", "lots").bytes
-  expect main() == 1 and Log.lines.any(line => line.contains("covered: line 3: the amount"))
+  save("ledger.csv", ledger_text.replace("55.00", "lots"))
+  expect refusal_for("ledger.csv").starts_with("covered: line 3: the amount")
 }
 
 test "it says so if the file is missing" {
-  run_as_written()
   Fs.files.clear()
-  expect main() == 1 and Log.lines.any(line => line.contains("no such file"))
+  expect refusal_for("ledger.csv").contains("no such file")
 }
 
 test "the explanation is printed after the screen is left" {
   run_as_written()
   Env.arguments.extend(["--supplier", "Acme"])
-  Stdin.after(1s, "\r\r\r")
+  Stdin.after(1s, enter.repeat(3))
   expect main() == 0 and Terminal.mode is :normal
-
-  (_, some(printed)) = Stdout.out.cut_bytes("\x1b[?1049l") else panic("the screen wasn't left")
-  expect printed.contains("To: Acme\n\nOur payment BACS 7 of 78.00 on 2026-03-10 covered:\n")
+  expect printed().contains("To: Acme\n\nOur payment BACS 7 of 78.00 on 2026-03-10 covered:\n")
 }
 
 const only_third_invoice = """
@@ -90,70 +127,42 @@ const only_third_invoice = """
 
 test "all that's printed is the combination that was confirmed" {
   run_as_written()
-  Fs.files["ledger.csv"] = copy "{ledger_text}\ninvoice,INV-3,2026-03-04,78.00,,".bytes
+  save("ledger.csv", "{ledger_text}\ninvoice,INV-3,2026-03-04,78.00,,")
 
   // Look at the first explanation, go back, and confirm the second. Keys that are typed ahead of
   // the program's end don't change that.
-  Stdin.after(1s, "\r\r")
-  Stdin.after(2s, "\x1b")
-  Stdin.after(3s, "\x1b[C\r\r" + each("", "\x1b[27u\x1b[C\r\r"))
-  expect main() == 0
-
-  (_, some(printed)) = Stdout.out.cut_bytes("\x1b[?1049l") else panic("the screen wasn't left")
-  expect printed.utf8() == only_third_invoice
+  Stdin.after(1s, enter + enter)
+  Stdin.after(2s, escape)
+  confirm_next = right + enter + enter
+  Stdin.after(3s, confirm_next + each("", "{unambiguous_escape}{confirm_next}"))
+  expect main() == 0 and printed() == only_third_invoice
 }
 
 test "a suggestion is printed in the same words" {
   run_as_written()
-  Fs.files["ledger.csv"] = copy "{ledger_text}\ninvoice,INV-3,2026-03-04,78.00,,".bytes
+  save("ledger.csv", "{ledger_text}\ninvoice,INV-3,2026-03-04,78.00,,")
 
   // The arrows show INV-1 and the credit note, but INV-3 alone is likelier.
-  Stdin.after(1s, "\rs\r\r")
-  expect main() == 0 and Stdout.out.cut_bytes("\x1b[?1049l").1?.utf8() == only_third_invoice
+  Stdin.after(1s, "{enter}s{enter}{enter}")
+  expect main() == 0 and printed() == only_third_invoice
 }
 
 test "quitting from the preview prints nothing" {
   run_as_written()
-  Stdin.after(1s, "\r\rq")
+  Stdin.after(1s, "{enter}{enter}q")
   expect main() == 0 and not Stdout.out.contains("on our account.\n")
 }
 
 test "--memory decides whether a large search is cut short" {
-  run_as_written()
   var rng = random.new(1), text = "type,reference,date,amount\npayment,P,2026-03-10,8000000000.01\n"
   for number in 0..32 {
     text.add("invoice,I{number},2026-03-01,{1 + rng.below(1_000_000_000)}\n")
   }
 
-  Fs.files["ledger.csv"] = text.into_bytes()
+  save("ledger.csv", text)
 
   (megabytes, summary) = each(("1", "The search was cut short"), ("16", "No combination of these"))
-  Env.arguments.extend(["--memory", megabytes])
-  Stdin.after(1s, "\r")
-  Stdin.after(2s, "q")
-  expect main() == 0 and Stdout.out.contains(summary)
-}
-
-// Runs the program on this file, picks the first payment and quits. Returns the exit code.
-fn run_on(file: Str) -> u8 {
-  run_as_written()
-  Fs.files["ledger.csv"] = copy file.bytes
-  Stdin.after(1s, "\r")
-  Stdin.after(2s, "q")
-  main()
-}
-
-// Returns the list for the file's first payment.
-fn list_for(file: Str) -> Text {
-  expect run_on(file) == 0 and Log.lines.is_empty()
-  last_screen()
-}
-
-// What was on the screen when the program ended, with its runs of spaces made single.
-fn last_screen() -> Text {
-  var pane = tui.Pane.new(80, 24, 0)
-  _ = pane.push(Stdout.out.cut_bytes("\x1b[?1049l").0)
-  pane.frame(0).text().lines().map(line => line.words().list().join(" ")).join("\n")
+  expect screen_after("ledger.csv --memory {megabytes}", enter).contains(summary)
 }
 
 // With 2% off A, the payment could be for either invoice.
@@ -173,12 +182,14 @@ const either_invoice = """
   """
 
 test "a discount with a % sign is a percentage" {
-  list = list_for(discount_file("Discount,Discount by", each("2%", "2.0%", "2 %")))
+  save("ledger.csv", discount_file("Discount,Discount by", each("2%", "2.0%", "2 %")))
+  list = screen_after("ledger.csv", enter)
   expect list.contains("2 combinations fit.") and list.contains(either_invoice)
 }
 
 test "a discount without a % sign is an amount" {
-  list = list_for(discount_file("Discount,Discount by", "2"))
+  save("ledger.csv", discount_file("Discount,Discount by", "2"))
+  list = screen_after("ledger.csv", enter)
   expect list.contains("Exactly one combination") and list.contains("""
     In every combination (1)
     > every B 2026-03-02 490.00 490.00
@@ -187,41 +198,40 @@ test "a discount without a % sign is an amount" {
     """)
 }
 
-test "a percentage is rounded on each invoice, and never on their total" {
-  invoices = """
-    type,reference,date,amount,discount,discount_by
-    invoice,A,2026-03-01,100.25,2%,2026-03-11
-    invoice,B,2026-03-02,100.25,2%,2026-03-11
-    """
-  paid = each("196.48", "196.49")
-  list = list_for("{invoices}\npayment,P,2026-03-11,{paid},,")
-  if paid == "196.49" {
-    expect list.contains("No combination of these") and list.contains("In no combination (2)")
-  } else {
-    expect list.contains("Exactly one combination") and list.contains("""
-      In every combination (2)
-      > every A 2026-03-01 100.25 2.01 off 98.24
-      every B 2026-03-02 100.25 2.01 off 98.24
-      """)
-  }
+const two_discounted_invoices = """
+  type,reference,date,amount,discount,discount_by
+  invoice,A,2026-03-01,100.25,2%,2026-03-11
+  invoice,B,2026-03-02,100.25,2%,2026-03-11
+  """
+
+test "a percentage is rounded on each invoice" {
+  save("ledger.csv", "{two_discounted_invoices}\npayment,P,2026-03-11,196.48,,")
+  list = screen_after("ledger.csv", enter)
+  expect list.contains("Exactly one combination") and list.contains("""
+    In every combination (2)
+    > every A 2026-03-01 100.25 2.01 off 98.24
+    every B 2026-03-02 100.25 2.01 off 98.24
+    """)
 }
 
-// Returns the message that the file is refused with, which has to be all that's printed.
-fn refusal_of(file: Str) -> Text {
-  expect run_on(file) == 1 and Stdout.out.is_empty() and Log.lines.size == 1
-  Log.lines[0]
+test "a percentage is never rounded on the invoices' total" {
+  save("ledger.csv", "{two_discounted_invoices}\npayment,P,2026-03-11,196.49,,")
+  list = screen_after("ledger.csv", enter)
+  expect list.contains("No combination of these") and list.contains("In no combination (2)")
 }
 
 test "discounts under other headings are refused, and the first of those is named" {
   (first, second) = each(("Discount %", "Discount date"), ("Early DISCOUNT", "Pay by"))
-  expect refusal_of(discount_file("{first},{second}", "2%"))
+  save("ledger.csv", discount_file("{first},{second}", "2%"))
+  expect refusal_for("ledger.csv")
     == "covered: the column \"{first}\" would be ignored. Discounts are read from \"discount\" and "
       + "\"discount_by\", and a percentage needs its % sign"
 }
 
 test "beside a discount column, another heading may say discount" {
   lines = discount_file("Discount,Discount by", "2%").lines()
-  list = list_for("{lines[0]},Discount taken\n" + lines[1..].map(line => "{line},no").join("\n"))
+  save("ledger.csv", "{lines[0]},Discount taken\n" + lines[1..].map(line => "{line},no").join("\n"))
+  list = screen_after("ledger.csv", enter)
   expect list.contains("2 combinations fit.") and list.contains(either_invoice)
 }
 
@@ -241,18 +251,21 @@ test "a second currency is refused, with its line and both values" {
     (currency_file("GBP", "GBP", ""), `line 4: the currency is blank, but it's "GBP"`),
     (currency_file(" ", " gbp", "GBP"), `line 3: the currency is "gbp", but it's blank`),
   )
-  expect refusal_of(file)
+  save("ledger.csv", file)
+  expect refusal_for("ledger.csv")
     == "covered: {message} on the first document or payment. A file can have only one currency"
 }
 
 test "a file in one currency is explained" {
-  list = list_for(
+  save(
+    "ledger.csv",
     each(
       currency_file("GBP", "gbp", " GBP "),
       currency_file("", "", ""),
       currency_file("GBP", "GBP", "GBP", headings: "Currency\n,,,,"),
-    )
+    ),
   )
+  list = screen_after("ledger.csv", enter)
   expect list.contains("Exactly one combination") and list.contains("""
     In every combination (2)
     > every A 2026-03-01 100.00 100.00
@@ -262,11 +275,13 @@ test "a file in one currency is explained" {
 
 test "two currency columns are refused" {
   file = currency_file("GBP,GBP", "GBP,GBP", "GBP,GBP", headings: "Currency,currency")
-  expect refusal_of(file) == `covered: the first line names two columns "currency"`
+  save("ledger.csv", file)
+  expect refusal_for("ledger.csv") == `covered: the first line names two columns "currency"`
 }
 
 test "a percentage with a letter in it is refused" {
-  expect refusal_of(discount_file("Discount,Discount by", each("1e1%", "2E0%", "20e-1%")))
+  save("ledger.csv", discount_file("Discount,Discount by", each("1e1%", "2E0%", "20e-1%")))
+  expect refusal_for("ledger.csv")
     == "covered: line 2: the discount has to be written like 2% or 12.50, and be below the amount"
 }
 
@@ -280,38 +295,10 @@ const invoices_text = """
 
 const three_files = "invoices.csv credits.csv payments.csv"
 
-fn save(name: Str, text: Str) { Fs.files[name] = copy text.bytes }
-
 fn save_three_files() {
   save("invoices.csv", invoices_text)
   save("credits.csv", "{plain_headings}credit note,N,2026-03-03,50")
   save("payments.csv", "{plain_headings}payment,P,2026-03-20,246")
-}
-
-// Types the keys, and then quits if they haven't ended the program. Returns the exit code.
-fn run_with(arguments: Str, keys: Str) -> u8 {
-  run_as_written()
-  Env.arguments = arguments.split(' ').filter(word => not word.is_empty()).map(word => "{word}")
-  Stdin.after(1s, keys)
-  Stdin.after(2s, "q")
-  main()
-}
-
-fn screen_after(arguments: Str, keys: Str) -> Text {
-  expect run_with(arguments, keys) == 0 and Log.lines.is_empty()
-  last_screen()
-}
-
-// Returns the explanation for the first payment's first combination.
-fn printed_for(arguments: Str) -> Text {
-  expect run_with(arguments, "\r\r\r") == 0 and Log.lines.is_empty()
-  Stdout.out.cut_bytes("\x1b[?1049l").1?.utf8() else panic("the screen wasn't left")
-}
-
-// Returns the message that the files are refused with, which has to be all that's printed.
-fn refusal_for(arguments: Str) -> Text {
-  expect run_with(arguments, "\r\r\r") == 1 and Stdout.out.is_empty() and Log.lines.size == 1
-  Log.lines[0]
 }
 
 const from_three_files = """
@@ -334,7 +321,7 @@ test "the documents of all the files are counted and searched together" {
   save_three_files()
   (keys, line) = each(
     ("", "Open: 2 invoices (1 with discount terms) and 1 credit note."),
-    ("\r", "Exactly one combination fits."),
+    (enter, "Exactly one combination fits."),
   )
   expect screen_after(three_files, keys).lines().has(line)
 }
@@ -353,49 +340,65 @@ test "options may come between the files" {
     == "To: Acme\n\n{from_three_files}"
 }
 
-test "each file has its own columns, separator and signs" {
+// Saves the three files with N written another way, and more.csv with a positive credit note.
+fn save_unlike_files() {
   save_three_files()
   save("credits.csv", "amount;date;reference;type\n-50;2026-03-03;N;credit note")
   save("more.csv", "{plain_headings}credit note,K,2026-03-04,7")
-  if each(true, false) {
-    expect printed_for("{three_files} more.csv") == from_three_files
-  } else {
-    list = screen_after("{three_files} more.csv", "\r")
-    expect list.contains("In no combination (1)\nnone K 2026-03-04 -7.00\n")
-  }
 }
 
-// Saves two files whose days overlap. For either order of their names, returns that, the order of
-// the payments and of the invoices, and the keys that pick payment P.
-fn save_tied_files() -> (Str, Str, List<Str>, Str) {
+test "each file has its own columns, separator and signs" {
+  save_unlike_files()
+  expect printed_for("{three_files} more.csv") == from_three_files
+}
+
+test "a positive credit note is still a credit after a file that has negative ones" {
+  save_unlike_files()
+  list = screen_after("{three_files} more.csv", enter)
+  expect list.contains("In no combination (1)\nnone K 2026-03-04 -7.00\n")
+}
+
+// Saves two files whose days overlap.
+fn save_tied_files() {
   save("a.csv", "{plain_headings}invoice,X,2026-03-02,100\npayment,P,2026-03-20,100")
   save(
     "b.csv",
     "{plain_headings}invoice,Y,2026-03-02,100\ninvoice,W,2026-03-01,100\npayment,Q,2026-03-20,200",
   )
-  if each(true, false) { return ("a.csv b.csv", "P Q", ["W", "X", "Y"], "\r") }
-  ("b.csv a.csv", "Q P", ["W", "Y", "X"], "\x1b[B\r")
 }
 
+// An order in which to name those files, the order that their invoices then have, and the keys that
+// pick payment P.
+data Naming { arguments: Text, invoices: List<Text>, pick: Text }
+
+const namings: List<Naming> = [
+  Naming { arguments: "a.csv b.csv", invoices: ["W", "X", "Y"], pick: enter },
+  Naming { arguments: "b.csv a.csv", invoices: ["W", "Y", "X"], pick: down + enter },
+]
+
 test "payments of one day go in the order of their files" {
-  (arguments, payments, _, _) = save_tied_files()
+  save_tied_files()
+  (arguments, payments) = each(("a.csv b.csv", "P Q"), ("b.csv a.csv", "Q P"))
   rows = screen_after(arguments, "").lines().filter(line => line.contains("2026-03-20"))
   expect rows.map(row => row.last_bytes(1)).join(" ") == payments
 }
 
 test "so do the documents, and the arrows follow them" {
-  (arguments, _, invoices, pick) = save_tied_files()
+  save_tied_files()
+  Naming { arguments, invoices, pick } = each(namings)
   page = each(0..3)
-  list = screen_after(arguments, pick + "\x1b[C".repeat(page))
+  list = screen_after(arguments, pick + right.repeat(page))
   rows = list.lines().filter_map(line => line.trim_prefix("> ").strip_prefix("some "))
-  expect list.contains("3 combinations fit.") and rows.map(row => row.first_bytes(1)) == invoices
+  expect list.contains("3 combinations fit.")
+    and rows.map(row => Text(row.first_bytes(1))) == invoices
   expect rows.filter(row => row.ends_with("100.00 100.00")) == [rows[page]]
 }
 
 test "the suggestions follow them too" {
-  (arguments, _, invoices, pick) = save_tied_files()
+  save_tied_files()
+  Naming { arguments, invoices, pick } = each(namings)
   at = each(0..3)
-  screen = screen_after(arguments, "{pick}s" + "\x1b[B".repeat(at))
+  screen = screen_after(arguments, "{pick}s" + down.repeat(at))
   expect screen.contains("Suggestion {at + 1} of 3\n")
   expect screen.contains("100.00 Invoice {invoices[at]}\n")
 }
@@ -479,17 +482,21 @@ test "a file whose lines end in another way is refused, and not taken for its he
 
 test "with LF or CRLF, that file's invoice is searched" {
   save_second_invoice(each("\n", "\r\n"))
-  list = screen_after("good.csv b.csv", "\r")
+  list = screen_after("good.csv b.csv", enter)
   expect list.contains("2 combinations fit.") and list.contains("In some combinations (2)")
 }
 
 test "a quoted heading may have two lines, and an ignored cell may have any line end" {
-  list = list_for("""
-    type,reference,date,amount,"Customer
-    name"
-    invoice,A,2026-03-01,100,x\u{2028}y
-    payment,P,2026-03-20,100,
-    """)
+  save(
+    "ledger.csv",
+    """
+      type,reference,date,amount,"Customer
+      name"
+      invoice,A,2026-03-01,100,x\u{2028}y
+      payment,P,2026-03-20,100,
+      """,
+  )
+  list = screen_after("ledger.csv", enter)
   expect list.contains("Exactly one combination")
 }
 
@@ -504,35 +511,39 @@ test "addresses of two lines make no difference, however many rows have one" {
     file.add("\ninvoice;I{number};2026-03-01;500.00;{address}")
   }
 
-  list = list_for(file.replace(";", each(";", "\t", "|")))
+  save("ledger.csv", file.replace(";", each(";", "\t", "|")))
+  list = screen_after("ledger.csv", enter)
   expect list.contains("Exactly one combination")
   expect list.contains("In every combination (1)") and list.contains("> every A ")
 }
 
-// Returns the list for good.csv's payment, with this file named after it.
-fn list_beside_good(file: Str) -> Text {
-  save("good.csv", good_text)
-  save("z.csv", file)
-  screen_after("good.csv z.csv", "\r")
-}
-
 test "nor do semicolons in a note of several lines" {
-  list = list_beside_good("""
-    type,reference,date,amount,note
-    credit note,N,2026-03-03,50,"Returned:
-    bolts; 5
-    nuts; 7
-    washers; 9"
-    """)
+  save("good.csv", good_text)
+  save(
+    "z.csv",
+    """
+      type,reference,date,amount,note
+      credit note,N,2026-03-03,50,"Returned:
+      bolts; 5
+      nuts; 7
+      washers; 9"
+      """,
+  )
+  list = screen_after("good.csv z.csv", enter)
   expect list.contains("Exactly one combination")
   expect list.contains("In no combination (1)\nnone N ")
 }
 
 test "a heading may have more commas than the file has separators" {
-  list = list_beside_good("""
-    type;reference;date;amount;Street, town, county, postcode, country, phone
-    invoice;Z;2026-03-01;5;Mill Road, Leeds
-    """)
+  save("good.csv", good_text)
+  save(
+    "z.csv",
+    """
+      type;reference;date;amount;Street, town, county, postcode, country, phone
+      invoice;Z;2026-03-01;5;Mill Road, Leeds
+      """,
+  )
+  list = screen_after("good.csv z.csv", enter)
   expect list.contains("Exactly one combination")
   expect list.contains("In no combination (1)\nnone Z ")
 }
@@ -542,7 +553,9 @@ test "so it may in a file that has only its headings" {
     "amount;date;reference;type;a,b,c,d,e,f",
     `type;reference;date;amount;"name, town, country, a, b, c"`,
   )
-  expect list_beside_good(file).contains("Exactly one combination")
+  save("good.csv", good_text)
+  save("z.csv", file)
+  expect screen_after("good.csv z.csv", enter).contains("Exactly one combination")
 }
 
 test "the column that's missing from such a file is the one that's named" {
@@ -559,22 +572,26 @@ test "a stray line under good headings is reported with its line" {
     invoice|A|2026-03-01|1,250.00
     payment|P|2026-03-20|1,250.00
     """
-  expect refusal_of(file)
+  save("ledger.csv", file)
+  expect refusal_for("ledger.csv")
     == "covered: a row has a different number of cells than the header, on line 2"
 }
 
-test "so is a cell too many, under a heading that has a comma" {
-  file = """
-    type;reference;date;amount;Name, first
-    invoice;A;2026-03-01;1,250.00;Ann
-    payment;P;2026-03-20;1,250.00;Ann
-    """
-  if each(true, false) {
-    expect list_for(file).contains("Exactly one combination")
-  } else {
-    expect refusal_of("{file};x")
-      == "covered: a row has a different number of cells than the header, on line 3"
-  }
+const comma_in_heading = """
+  type;reference;date;amount;Name, first
+  invoice;A;2026-03-01;1,250.00;Ann
+  payment;P;2026-03-20;1,250.00;Ann
+  """
+
+test "a file with semicolons loads, though a heading and each row have a comma" {
+  save("ledger.csv", comma_in_heading)
+  expect screen_after("ledger.csv", enter).contains("Exactly one combination")
+}
+
+test "a cell too many is reported with its line, under a heading that has a comma" {
+  save("ledger.csv", "{comma_in_heading};x")
+  expect refusal_for("ledger.csv")
+    == "covered: a row has a different number of cells than the header, on line 3"
 }
 
 // test/run.stet searches this ledger with no options.
@@ -587,7 +604,7 @@ test "a low --memory is kept, even on a ledger of a promised size" {
   }
 
   save("ledger.csv", text)
-  list = screen_after("ledger.csv --memory 1", "\r")
+  list = screen_after("ledger.csv --memory 1", enter)
   expect list.contains("The search was cut short") and list.contains("Not known (60)")
 }
 
@@ -596,9 +613,9 @@ test "a payment that's in two files is listed twice, and each keeps its own mark
   save("p.csv", "{plain_headings}payment,P,2026-03-20,100")
   (keys, lines) = each(
     ("", "> 2026-03-20 100.00 P\n2026-03-20 100.00 P\n"),
-    ("\rx", "In no combination (1)\n> excluded A "),
-    ("\rx\x1b[27u\x1b[B\r", "Exactly one combination fits."),
-    ("\rx\x1b[27u\x1b[B\r", "In every combination (1)\n> every A "),
+    ("{enter}x", "In no combination (1)\n> excluded A "),
+    ("{enter}x{unambiguous_escape}{down}{enter}", "Exactly one combination fits."),
+    ("{enter}x{unambiguous_escape}{down}{enter}", "In every combination (1)\n> every A "),
   )
   expect screen_after("good.csv p.csv", keys).contains(lines)
 }
@@ -614,16 +631,19 @@ fn noted_file(note: Str) -> Text {
 }
 
 test "a row that has text in an ignored cell alone is refused" {
-  expect refusal_of(noted_file("checked"))
+  save("ledger.csv", noted_file("checked"))
+  expect refusal_for("ledger.csv")
     == "covered: line 3: the type has to be invoice, credit note or payment"
 }
 
 test "a row whose cells are all blank is skipped" {
-  expect list_for(noted_file("")).contains("Exactly one combination fits.")
+  save("ledger.csv", noted_file(""))
+  expect screen_after("ledger.csv", enter).contains("Exactly one combination fits.")
 }
 
 test "an unusual line end is reported on line 1, and before a missing column" {
-  expect refusal_of("\n\ntype,reference,date,no\u{2028}te")
+  save("ledger.csv", "\n\ntype,reference,date,no\u{2028}te")
+  expect refusal_for("ledger.csv")
     == "covered: line 1: there's an unusual line end in the headings, but lines have to end in LF "
       + "or CRLF"
 }
@@ -636,7 +656,7 @@ fn save_two_currencies(heading: Str) {
 
 test "a column headed Currency code isn't read as a currency" {
   save_two_currencies("Currency code")
-  expect screen_after("a.csv b.csv", "\r").contains("Exactly one combination fits.")
+  expect screen_after("a.csv b.csv", enter).contains("Exactly one combination fits.")
 }
 
 test "a column headed Currency is held to an earlier file's currency" {
@@ -656,7 +676,7 @@ test "an exception tells a later credit note from the invoice that has its refer
       payment,P,2026-03-20,70
       """,
   )
-  screen = screen_after("ledger.csv", "\rs")
+  screen = screen_after("ledger.csv", "{enter}s")
   expect screen.contains("1 of 1\n> 1 exception 2 documents invoices of 2026-03-01 to 2026-03-01\n")
   expect screen.contains("Exception: has credit note 7, dated later than the payment\n")
 }
@@ -674,7 +694,7 @@ const four_exceptions = """
 
 test "one invoice can be three exceptions, and leave nothing to suggest" {
   save("ledger.csv", four_exceptions)
-  screen = screen_after("ledger.csv", "\rs")
+  screen = screen_after("ledger.csv", "{enter}s")
   expect screen.contains("Exactly one combination fits.")
   expect screen.contains("There's nothing to suggest")
 }
@@ -682,7 +702,7 @@ test "one invoice can be three exceptions, and leave nothing to suggest" {
 test "pinning that takes away an invoice's exceptions brings a suggestion" {
   save("ledger.csv", four_exceptions)
   (pin, count) = each(("p", 3), ("f", 2))
-  screen = screen_after("ledger.csv", "\r\x1b[B{pin}s")
+  screen = screen_after("ledger.csv", "{enter}{down}{pin}s")
   expect screen.contains("1 of 1\n> {count} exceptions 2 documents")
   expect screen.contains("2026-03-01 100.00 Invoice A\n2026-03-25 200.00 Invoice E\n")
 }
