@@ -73,6 +73,44 @@ fn refusal_for(arguments: Str) -> Text {
   Log.lines[0]
 }
 
+// Files that several groups of tests use.
+
+const plain_headings = "type,reference,date,amount\n"
+
+const good_text = "{plain_headings}invoice,A,2026-03-01,100\npayment,P,2026-03-20,100\n"
+
+const invoices_text = """
+  type,reference,date,amount,discount,discount_by
+  invoice,A,2026-03-01,100,,
+  invoice,B,2026-03-02,200,2%,2026-03-20
+  """
+
+const three_files = "invoices.csv credits.csv payments.csv"
+
+fn save_three_files() {
+  save("invoices.csv", invoices_text)
+  save("credits.csv", "{plain_headings}credit note,N,2026-03-03,50")
+  save("payments.csv", "{plain_headings}payment,P,2026-03-20,246")
+}
+
+const from_three_files = """
+  Our payment P of 246.00 on 2026-03-20 covered:
+
+  Document       Date        Amount  Discount    Paid
+  Invoice A      2026-03-01  100.00            100.00
+  Invoice B      2026-03-02  200.00     -4.00  196.00
+  Credit note N  2026-03-03  -50.00            -50.00
+  Total                                        246.00
+
+  Early payment discounts were taken within their terms:
+    B: 4.00 off if paid by 2026-03-20
+
+  Please apply the payment to these documents on our account.
+
+  """
+
+// The terminal.
+
 test "q quits, and the terminal is put back" {
   expect run_with("ledger.csv", enter) == 0 and Terminal.mode is :normal
   expect Stdout.out.contains("Exactly one combination")
@@ -91,20 +129,56 @@ test "the terminal is put back after SIGTERM" {
   expect Terminal.mode is :normal and Signals.exit_signal == :term
 }
 
-test "it says so if there's no terminal" {
+test "the program says so if there's no terminal" {
   Terminal.attached = false
   expect main() == 1 and Log.lines.any(line => line.contains("can't use the terminal"))
 }
 
-test "it names the line of a bad row" {
-  save("ledger.csv", ledger_text.replace("55.00", "lots"))
-  expect refusal_for("ledger.csv").starts_with("covered: line 3: the amount")
+// The command line.
+
+test "naming no file is a usage error" {
+  expect run_with(each("", "--supplier Acme"), "") == 2 and Stdout.out.is_empty()
 }
 
-test "it says so if the file is missing" {
-  Fs.files.clear()
-  expect refusal_for("ledger.csv").contains("no such file")
+test "options may come between the files" {
+  save_three_files()
+  expect printed_for("invoices.csv --supplier Acme credits.csv --memory 16 payments.csv")
+    == "To: Acme\n\n{from_three_files}"
 }
+
+test "--memory 0 is a usage error" {
+  save("good.csv", good_text)
+  expect run_with("good.csv --memory 0", "") == 2 and Stdout.out.is_empty()
+  expect Log.lines == ["covered: --memory must be 1 to 1073741824 (see --help)"]
+}
+
+test "--memory decides whether a large search is cut short" {
+  var rng = random.new(1), text = "type,reference,date,amount\npayment,P,2026-03-10,8000000000.01\n"
+  for number in 0..32 {
+    text.add("invoice,I{number},2026-03-01,{1 + rng.below(1_000_000_000)}\n")
+  }
+
+  save("ledger.csv", text)
+
+  (megabytes, summary) = each(("1", "The search was cut short"), ("16", "No combination of these"))
+  expect screen_after("ledger.csv --memory {megabytes}", enter).contains(summary)
+}
+
+// test/run.stet searches this ledger with no options.
+test "a low --memory is kept, even on a ledger of a promised size" {
+  var text = "type,reference,date,amount,discount,discount_by\npayment,P,2026-03-25,500000.00,,"
+  percent = each(4, 5, 10)
+  for number in 0..60 {
+    amount = Money.units(1_500_000 + number * number * number * 7919 % 500_000)
+    text.add("\ninvoice,I{number},2026-03-01,{amount},{percent}%,2026-03-31")
+  }
+
+  save("ledger.csv", text)
+  list = screen_after("ledger.csv --memory 1", enter)
+  expect list.contains("The search was cut short") and list.contains("Not known (60)")
+}
+
+// Printing.
 
 test "the explanation is printed after the screen is left" {
   run_as_written()
@@ -138,7 +212,7 @@ test "all that's printed is the combination that was confirmed" {
   expect main() == 0 and printed() == only_third_invoice
 }
 
-test "a suggestion is printed in the same words" {
+test "a suggestion is printed in the same words as an offered combination" {
   run_as_written()
   save("ledger.csv", "{ledger_text}\ninvoice,INV-3,2026-03-04,78.00,,")
 
@@ -153,17 +227,212 @@ test "quitting from the preview prints nothing" {
   expect main() == 0 and not Stdout.out.contains("on our account.\n")
 }
 
-test "--memory decides whether a large search is cut short" {
-  var rng = random.new(1), text = "type,reference,date,amount\npayment,P,2026-03-10,8000000000.01\n"
-  for number in 0..32 {
-    text.add("invoice,I{number},2026-03-01,{1 + rng.below(1_000_000_000)}\n")
+test "a line break in the supplier's name doesn't start a new line" {
+  save("good.csv", good_text)
+  expect printed_for("good.csv --supplier Acme\nLtd")
+    .starts_with("To: Acme\u{fffd}Ltd\n\nOur payment P of 100.00 on 2026-03-20 covered:\n")
+}
+
+// Files and rows that can't be used.
+
+test "the program says so if its file is missing" {
+  Fs.files.clear()
+  expect refusal_for("ledger.csv").contains("no such file")
+}
+
+test "a missing file is named in quotes if it's the only one" {
+  expect refusal_for("missing.csv") == `covered: "missing.csv": no such file or folder`
+}
+
+test "a file that can't be used is named as it was typed, though the rest would give an answer" {
+  save_three_files()
+  name = each("more.csv", `März\"3".csv`)
+  (contents, reason): (List<u8>?, Str) = each(
+    (none, "no such file or folder"),
+    ([], `the first line has to name a column "type"`),
+    ([0xff], "it isn't UTF-8 text"),
+    (copy "{plain_headings}\"".bytes, "a quote isn't closed, on line 2"),
+  )
+  if contents is some(bytes) { Fs.files[name] = bytes }
+  expect refusal_for(each("{three_files} {name}", "{name} {three_files}"))
+    == "covered: {name}: {reason}"
+}
+
+test "a bad row is reported with its line" {
+  save("ledger.csv", ledger_text.replace("55.00", "lots"))
+  expect refusal_for("ledger.csv").starts_with("covered: line 3: the amount")
+}
+
+test "the first bad file is named, with its own line" {
+  save_three_files()
+  save("invoices.csv", invoices_text.replace(",200,", ",2x0,"))
+  save("payments.csv", "{plain_headings}payment,P,2026-02-30,246")
+  bad_amount = "invoices.csv: line 3: the amount has to be written like 1234.50 or 1,234.50"
+  bad_date = "payments.csv: line 2: the date has to be a real one, written like 2026-03-31"
+  (arguments, message) = each(
+    ("credits.csv invoices.csv payments.csv", bad_amount),
+    ("payments.csv invoices.csv credits.csv", bad_date),
+    ("invoices.csv missing.csv", bad_amount),
+    ("missing.csv invoices.csv", "missing.csv: no such file or folder"),
+  )
+  expect refusal_for(arguments) == "covered: {message}"
+}
+
+// Its third line is blank, apart from the note.
+fn noted_file(note: Str) -> Text {
+  """
+    type,reference,date,amount,note
+    invoice,A,2026-03-01,100,
+    ,,,,{note}
+    payment,P,2026-03-20,100,
+    """
+}
+
+test "a row that has text in an ignored cell alone is refused" {
+  save("ledger.csv", noted_file("checked"))
+  expect refusal_for("ledger.csv")
+    == "covered: line 3: the type has to be invoice, credit note or payment"
+}
+
+test "a row whose cells are all blank is skipped" {
+  save("ledger.csv", noted_file(""))
+  expect screen_after("ledger.csv", enter).contains("Exactly one combination fits.")
+}
+
+// Separators.
+
+test "addresses of two lines don't change the separator, however many rows have one" {
+  address = "\"Unit 4, Mill Road\nLeeds, LS1 4AB\""
+  var file = """
+    type;reference;date;amount;address
+    invoice;A;2026-03-01;100.00;{address}
+    payment;P;2026-03-20;100.00;{address}
+    """
+  for number in 0..each(0, 1, 3, 8, 38) {
+    file.add("\ninvoice;I{number};2026-03-01;500.00;{address}")
   }
 
-  save("ledger.csv", text)
-
-  (megabytes, summary) = each(("1", "The search was cut short"), ("16", "No combination of these"))
-  expect screen_after("ledger.csv --memory {megabytes}", enter).contains(summary)
+  save("ledger.csv", file.replace(";", each(";", "\t", "|")))
+  list = screen_after("ledger.csv", enter)
+  expect list.contains("Exactly one combination")
+  expect list.contains("In every combination (1)") and list.contains("> every A ")
 }
+
+test "semicolons in a note of several lines don't change the separator" {
+  save("good.csv", good_text)
+  file = """
+    type,reference,date,amount,note
+    credit note,N,2026-03-03,50,"Returned:
+    bolts; 5
+    nuts; 7
+    washers; 9"
+    """
+  save("z.csv", file)
+  list = screen_after("good.csv z.csv", enter)
+  expect list.contains("Exactly one combination")
+  expect list.contains("In no combination (1)\nnone N ")
+}
+
+test "a heading may have more commas than the file has separators" {
+  save("good.csv", good_text)
+  file = """
+    type;reference;date;amount;Street, town, county, postcode, country, phone
+    invoice;Z;2026-03-01;5;Mill Road, Leeds
+    """
+  save("z.csv", file)
+  list = screen_after("good.csv z.csv", enter)
+  expect list.contains("Exactly one combination")
+  expect list.contains("In no combination (1)\nnone Z ")
+}
+
+test "a heading may be full of commas in a file that has only its headings" {
+  file = each(
+    "amount;date;reference;type;a,b,c,d,e,f",
+    `type;reference;date;amount;"name, town, country, a, b, c"`,
+  )
+  save("good.csv", good_text)
+  save("z.csv", file)
+  expect screen_after("good.csv z.csv", enter).contains("Exactly one combination")
+}
+
+test "the right column is named as missing, beside a heading that's full of commas" {
+  save("good.csv", good_text)
+  save("z.csv", "type;reference;date;a,b,c,d,e,f")
+  expect refusal_for("good.csv z.csv")
+    == `covered: z.csv: the first line has to name a column "amount"`
+}
+
+test "a stray line under good headings is reported with its line" {
+  file = """
+    type|reference|date|amount
+    {each("March", " ")}
+    invoice|A|2026-03-01|1,250.00
+    payment|P|2026-03-20|1,250.00
+    """
+  save("ledger.csv", file)
+  expect refusal_for("ledger.csv")
+    == "covered: a row has a different number of cells than the header, on line 2"
+}
+
+const comma_in_heading = """
+  type;reference;date;amount;Name, first
+  invoice;A;2026-03-01;1,250.00;Ann
+  payment;P;2026-03-20;1,250.00;Ann
+  """
+
+test "a file with semicolons loads, though a heading and each row have a comma" {
+  save("ledger.csv", comma_in_heading)
+  expect screen_after("ledger.csv", enter).contains("Exactly one combination")
+}
+
+test "a cell too many is reported with its line, under a heading that has a comma" {
+  save("ledger.csv", "{comma_in_heading};x")
+  expect refusal_for("ledger.csv")
+    == "covered: a row has a different number of cells than the header, on line 3"
+}
+
+// Line ends.
+
+// Saves good.csv, and a file with a second invoice that the payment could be for.
+fn save_second_invoice(line_end: Str) {
+  save("good.csv", good_text)
+  save("b.csv", "type,reference,date,amount,note{line_end}invoice,B,2026-03-02,100,{line_end}")
+}
+
+test "a file with unusual line ends is refused, and not taken for its headings" {
+  save_second_invoice(each("\u{b}", "\u{c}", "\u{1e}", "\u{85}", "\u{2028}", "\u{2029}"))
+  (arguments, name) = each(("good.csv b.csv", "b.csv: "), ("b.csv", ""))
+  expect refusal_for(arguments)
+    == "covered: {name}line 1: there's an unusual line end in the headings, but lines have to end "
+      + "in LF or CRLF"
+}
+
+test "a second file's invoice is searched, whether its lines end in LF or CRLF" {
+  save_second_invoice(each("\n", "\r\n"))
+  list = screen_after("good.csv b.csv", enter)
+  expect list.contains("2 combinations fit.") and list.contains("In some combinations (2)")
+}
+
+test "an unusual line end is reported on line 1, and before a missing column" {
+  save("ledger.csv", "\n\ntype,reference,date,no\u{2028}te")
+  expect refusal_for("ledger.csv")
+    == "covered: line 1: there's an unusual line end in the headings, but lines have to end in LF "
+      + "or CRLF"
+}
+
+test "a quoted heading may have two lines, and an ignored cell may have any line end" {
+  file = """
+    type,reference,date,amount,"Customer
+    name"
+    invoice,A,2026-03-01,100,x\u{2028}y
+    payment,P,2026-03-20,100,
+    """
+  save("ledger.csv", file)
+  list = screen_after("ledger.csv", enter)
+  expect list.contains("Exactly one combination")
+}
+
+// Discounts.
 
 // With 2% off A, the payment could be for either invoice.
 fn discount_file(headings: Str, discount: Str) -> Text {
@@ -220,6 +489,12 @@ test "a percentage is never rounded on the invoices' total" {
   expect list.contains("No combination of these") and list.contains("In no combination (2)")
 }
 
+test "a percentage with a letter in it is refused" {
+  save("ledger.csv", discount_file("Discount,Discount by", each("1e1%", "2E0%", "20e-1%")))
+  expect refusal_for("ledger.csv")
+    == "covered: line 2: the discount has to be written like 2% or 12.50, and be below the amount"
+}
+
 test "discounts under other headings are refused, and the first of those is named" {
   (first, second) = each(("Discount %", "Discount date"), ("Early DISCOUNT", "Pay by"))
   save("ledger.csv", discount_file("{first},{second}", "2%"))
@@ -235,6 +510,8 @@ test "beside a discount column, another heading may say discount" {
   expect list.contains("2 combinations fit.") and list.contains(either_invoice)
 }
 
+// Currencies.
+
 // The invoices add up to the payment, if their currencies are ignored.
 fn currency_file(first: Str, second: Str, paid: Str, headings: Str = "Currency") -> Text {
   """
@@ -243,6 +520,21 @@ fn currency_file(first: Str, second: Str, paid: Str, headings: Str = "Currency")
     invoice,B,2026-03-02,50.00,{second}
     payment,P,2026-03-10,150.00,{paid}
     """
+}
+
+test "a file in one currency is explained" {
+  file = each(
+    currency_file("GBP", "gbp", " GBP "),
+    currency_file("", "", ""),
+    currency_file("GBP", "GBP", "GBP", headings: "Currency\n,,,,"),
+  )
+  save("ledger.csv", file)
+  list = screen_after("ledger.csv", enter)
+  expect list.contains("Exactly one combination") and list.contains("""
+    In every combination (2)
+    > every A 2026-03-01 100.00 100.00
+    every B 2026-03-02 50.00 50.00
+    """)
 }
 
 test "a second currency is refused, with its line and both values" {
@@ -256,88 +548,58 @@ test "a second currency is refused, with its line and both values" {
     == "covered: {message} on the first document or payment. A file can have only one currency"
 }
 
-test "a file in one currency is explained" {
-  save(
-    "ledger.csv",
-    each(
-      currency_file("GBP", "gbp", " GBP "),
-      currency_file("", "", ""),
-      currency_file("GBP", "GBP", "GBP", headings: "Currency\n,,,,"),
-    ),
-  )
-  list = screen_after("ledger.csv", enter)
-  expect list.contains("Exactly one combination") and list.contains("""
-    In every combination (2)
-    > every A 2026-03-01 100.00 100.00
-    every B 2026-03-02 50.00 50.00
-    """)
-}
-
 test "two currency columns are refused" {
   file = currency_file("GBP,GBP", "GBP,GBP", "GBP,GBP", headings: "Currency,currency")
   save("ledger.csv", file)
   expect refusal_for("ledger.csv") == `covered: the first line names two columns "currency"`
 }
 
-test "a percentage with a letter in it is refused" {
-  save("ledger.csv", discount_file("Discount,Discount by", each("1e1%", "2E0%", "20e-1%")))
-  expect refusal_for("ledger.csv")
-    == "covered: line 2: the discount has to be written like 2% or 12.50, and be below the amount"
+test "a file in another currency is refused, with its line and both values" {
+  save("a.csv", "type,reference,date,amount,currency\ninvoice,A,2026-03-01,5,GBP")
+  save("b.csv", "type,reference,date,amount,currency\npayment,P,2026-03-20,5,EUR")
+  expect refusal_for("a.csv b.csv")
+    == `covered: b.csv: line 2: the currency is "EUR", but it's "GBP" in an earlier file. `
+      + "The files can have only one currency between them"
 }
 
-const plain_headings = "type,reference,date,amount\n"
-
-const invoices_text = """
-  type,reference,date,amount,discount,discount_by
-  invoice,A,2026-03-01,100,,
-  invoice,B,2026-03-02,200,2%,2026-03-20
-  """
-
-const three_files = "invoices.csv credits.csv payments.csv"
-
-fn save_three_files() {
-  save("invoices.csv", invoices_text)
-  save("credits.csv", "{plain_headings}credit note,N,2026-03-03,50")
-  save("payments.csv", "{plain_headings}payment,P,2026-03-20,246")
+// Saves an invoice in EUR, and a payment that has USD under this heading.
+fn save_two_currencies(heading: Str) {
+  save("a.csv", "type,reference,date,amount,currency\ninvoice,A,2026-03-01,100,EUR")
+  save("b.csv", "type,reference,date,amount,{heading}\npayment,P,2026-03-20,100,USD")
 }
 
-const from_three_files = """
-  Our payment P of 246.00 on 2026-03-20 covered:
+test "a column headed Currency code isn't read as a currency" {
+  save_two_currencies("Currency code")
+  expect screen_after("a.csv b.csv", enter).contains("Exactly one combination fits.")
+}
 
-  Document       Date        Amount  Discount    Paid
-  Invoice A      2026-03-01  100.00            100.00
-  Invoice B      2026-03-02  200.00     -4.00  196.00
-  Credit note N  2026-03-03  -50.00            -50.00
-  Total                                        246.00
+test "a column headed Currency is held to an earlier file's currency" {
+  save_two_currencies("Currency")
+  expect refusal_for("a.csv b.csv")
+    == `covered: b.csv: line 2: the currency is "USD", but it's "EUR" in an earlier file. `
+      + "The files can have only one currency between them"
+}
 
-  Early payment discounts were taken within their terms:
-    B: 4.00 off if paid by 2026-03-20
+// Several files.
 
-  Please apply the payment to these documents on our account.
-
-  """
-
-test "the documents of all the files are counted and searched together" {
+test "the documents of all the files are counted together" {
   save_three_files()
-  (keys, line) = each(
-    ("", "Open: 2 invoices (1 with discount terms) and 1 credit note."),
-    (enter, "Exactly one combination fits."),
-  )
-  expect screen_after(three_files, keys).lines().has(line)
+  expect screen_after(three_files, "")
+    .lines()
+    .has("Open: 2 invoices (1 with discount terms) and 1 credit note.")
 }
 
-test "the same is printed with the files in reverse, or beside one that has only its headings" {
+test "the documents of all the files are searched together" {
+  save_three_files()
+  expect screen_after(three_files, enter).lines().has("Exactly one combination fits.")
+}
+
+test "three files give the same explanation in reverse, or beside one of only headings" {
   save_three_files()
   save("headings.csv", plain_headings)
   arguments =
     each(three_files, "payments.csv credits.csv invoices.csv", "{three_files} headings.csv")
   expect printed_for(arguments) == from_three_files
-}
-
-test "options may come between the files" {
-  save_three_files()
-  expect printed_for("invoices.csv --supplier Acme credits.csv --memory 16 payments.csv")
-    == "To: Acme\n\n{from_three_files}"
 }
 
 // Saves the three files with N written another way, and more.csv with a positive credit note.
@@ -356,6 +618,44 @@ test "a positive credit note is still a credit after a file that has negative on
   save_unlike_files()
   list = screen_after("{three_files} more.csv", enter)
   expect list.contains("In no combination (1)\nnone K 2026-03-04 -7.00\n")
+}
+
+test "between them, the files need a payment and a document" {
+  save_three_files()
+  save("headings.csv", plain_headings)
+  (arguments, message) = each(
+    ("invoices.csv credits.csv", "there are no payments"),
+    ("payments.csv headings.csv", "there are no invoices or credit notes"),
+  )
+  expect refusal_for(arguments) == "covered: {message}"
+}
+
+test "a file of documents that's named twice is refused" {
+  save_three_files()
+  expect refusal_for("{three_files} credits.csv")
+    == "covered: credits.csv: line 2: that document is already listed, and mustn't be counted twice"
+}
+
+fn save_payment_twice() {
+  save("good.csv", good_text)
+  save("p.csv", "{plain_headings}payment,P,2026-03-20,100")
+}
+
+test "a payment that's in two files is listed twice" {
+  save_payment_twice()
+  expect screen_after("good.csv p.csv", "").contains("> 2026-03-20 100.00 P\n2026-03-20 100.00 P\n")
+}
+
+test "one listing of a repeated payment can be marked" {
+  save_payment_twice()
+  expect screen_after("good.csv p.csv", "{enter}x").contains("In no combination (1)\n> excluded A ")
+}
+
+test "marking one listing of a repeated payment leaves the other unmarked" {
+  save_payment_twice()
+  list = screen_after("good.csv p.csv", "{enter}x{unambiguous_escape}{down}{enter}")
+  expect list.contains("Exactly one combination fits.")
+  expect list.contains("In every combination (1)\n> every A ")
 }
 
 // Saves two files whose days overlap.
@@ -383,7 +683,7 @@ test "payments of one day go in the order of their files" {
   expect rows.map(row => row.last_bytes(1)).join(" ") == payments
 }
 
-test "so do the documents, and the arrows follow them" {
+test "documents of one day go in the order of their files, in the list and for the arrows" {
   save_tied_files()
   Naming { arguments, invoices, pick } = each(namings)
   page = each(0..3)
@@ -394,7 +694,7 @@ test "so do the documents, and the arrows follow them" {
   expect rows.filter(row => row.ends_with("100.00 100.00")) == [rows[page]]
 }
 
-test "the suggestions follow them too" {
+test "suggestions that tie go in the order of their documents' files" {
   save_tied_files()
   Naming { arguments, invoices, pick } = each(namings)
   at = each(0..3)
@@ -403,279 +703,16 @@ test "the suggestions follow them too" {
   expect screen.contains("100.00 Invoice {invoices[at]}\n")
 }
 
-test "between them, the files need a payment and a document" {
-  save_three_files()
-  save("headings.csv", plain_headings)
-  (arguments, message) = each(
-    ("invoices.csv credits.csv", "there are no payments"),
-    ("payments.csv headings.csv", "there are no invoices or credit notes"),
-  )
-  expect refusal_for(arguments) == "covered: {message}"
-}
-
-test "the first bad file is named, with its own line" {
-  save_three_files()
-  save("invoices.csv", invoices_text.replace(",200,", ",2x0,"))
-  save("payments.csv", "{plain_headings}payment,P,2026-02-30,246")
-  bad_amount = "invoices.csv: line 3: the amount has to be written like 1234.50 or 1,234.50"
-  bad_date = "payments.csv: line 2: the date has to be a real one, written like 2026-03-31"
-  (arguments, message) = each(
-    ("credits.csv invoices.csv payments.csv", bad_amount),
-    ("payments.csv invoices.csv credits.csv", bad_date),
-    ("invoices.csv missing.csv", bad_amount),
-    ("missing.csv invoices.csv", "missing.csv: no such file or folder"),
-  )
-  expect refusal_for(arguments) == "covered: {message}"
-}
-
-test "a file that can't be used is named as it was typed, though the rest would give an answer" {
-  save_three_files()
-  name = each("more.csv", `März\"3".csv`)
-  (contents, reason): (List<u8>?, Str) = each(
-    (none, "no such file or folder"),
-    ([], `the first line has to name a column "type"`),
-    ([0xff], "it isn't UTF-8 text"),
-    (copy "{plain_headings}\"".bytes, "a quote isn't closed, on line 2"),
-  )
-  if contents is some(bytes) { Fs.files[name] = bytes }
-  expect refusal_for(each("{three_files} {name}", "{name} {three_files}"))
-    == "covered: {name}: {reason}"
-}
-
-test "a file of documents that's named twice is refused" {
-  save_three_files()
-  expect refusal_for("{three_files} credits.csv")
-    == "covered: credits.csv: line 2: that document is already listed, and mustn't be counted twice"
-}
-
-test "a file in another currency is refused, with its line and both values" {
-  save("a.csv", "type,reference,date,amount,currency\ninvoice,A,2026-03-01,5,GBP")
-  save("b.csv", "type,reference,date,amount,currency\npayment,P,2026-03-20,5,EUR")
-  expect refusal_for("a.csv b.csv")
-    == `covered: b.csv: line 2: the currency is "EUR", but it's "GBP" in an earlier file. `
-      + "The files can have only one currency between them"
-}
-
-test "a single file that's missing is still named in quotes" {
-  expect refusal_for("missing.csv") == `covered: "missing.csv": no such file or folder`
-}
-
-test "naming no file is a usage error" {
-  expect run_with(each("", "--supplier Acme"), "") == 2 and Stdout.out.is_empty()
-}
-
-const good_text = "{plain_headings}invoice,A,2026-03-01,100\npayment,P,2026-03-20,100\n"
-
-// Saves good.csv, and a file with a second invoice that the payment could be for.
-fn save_second_invoice(line_end: Str) {
-  save("good.csv", good_text)
-  save("b.csv", "type,reference,date,amount,note{line_end}invoice,B,2026-03-02,100,{line_end}")
-}
-
-test "a file whose lines end in another way is refused, and not taken for its headings" {
-  save_second_invoice(each("\u{b}", "\u{c}", "\u{1e}", "\u{85}", "\u{2028}", "\u{2029}"))
-  (arguments, name) = each(("good.csv b.csv", "b.csv: "), ("b.csv", ""))
-  expect refusal_for(arguments)
-    == "covered: {name}line 1: there's an unusual line end in the headings, but lines have to end "
-      + "in LF or CRLF"
-}
-
-test "with LF or CRLF, that file's invoice is searched" {
-  save_second_invoice(each("\n", "\r\n"))
-  list = screen_after("good.csv b.csv", enter)
-  expect list.contains("2 combinations fit.") and list.contains("In some combinations (2)")
-}
-
-test "a quoted heading may have two lines, and an ignored cell may have any line end" {
-  save(
-    "ledger.csv",
-    """
-      type,reference,date,amount,"Customer
-      name"
-      invoice,A,2026-03-01,100,x\u{2028}y
-      payment,P,2026-03-20,100,
-      """,
-  )
-  list = screen_after("ledger.csv", enter)
-  expect list.contains("Exactly one combination")
-}
-
-test "addresses of two lines make no difference, however many rows have one" {
-  address = "\"Unit 4, Mill Road\nLeeds, LS1 4AB\""
-  var file = """
-    type;reference;date;amount;address
-    invoice;A;2026-03-01;100.00;{address}
-    payment;P;2026-03-20;100.00;{address}
-    """
-  for number in 0..each(0, 1, 3, 8, 38) {
-    file.add("\ninvoice;I{number};2026-03-01;500.00;{address}")
-  }
-
-  save("ledger.csv", file.replace(";", each(";", "\t", "|")))
-  list = screen_after("ledger.csv", enter)
-  expect list.contains("Exactly one combination")
-  expect list.contains("In every combination (1)") and list.contains("> every A ")
-}
-
-test "nor do semicolons in a note of several lines" {
-  save("good.csv", good_text)
-  save(
-    "z.csv",
-    """
-      type,reference,date,amount,note
-      credit note,N,2026-03-03,50,"Returned:
-      bolts; 5
-      nuts; 7
-      washers; 9"
-      """,
-  )
-  list = screen_after("good.csv z.csv", enter)
-  expect list.contains("Exactly one combination")
-  expect list.contains("In no combination (1)\nnone N ")
-}
-
-test "a heading may have more commas than the file has separators" {
-  save("good.csv", good_text)
-  save(
-    "z.csv",
-    """
-      type;reference;date;amount;Street, town, county, postcode, country, phone
-      invoice;Z;2026-03-01;5;Mill Road, Leeds
-      """,
-  )
-  list = screen_after("good.csv z.csv", enter)
-  expect list.contains("Exactly one combination")
-  expect list.contains("In no combination (1)\nnone Z ")
-}
-
-test "so it may in a file that has only its headings" {
-  file = each(
-    "amount;date;reference;type;a,b,c,d,e,f",
-    `type;reference;date;amount;"name, town, country, a, b, c"`,
-  )
-  save("good.csv", good_text)
-  save("z.csv", file)
-  expect screen_after("good.csv z.csv", enter).contains("Exactly one combination")
-}
-
-test "the column that's missing from such a file is the one that's named" {
-  save("good.csv", good_text)
-  save("z.csv", "type;reference;date;a,b,c,d,e,f")
-  expect refusal_for("good.csv z.csv")
-    == `covered: z.csv: the first line has to name a column "amount"`
-}
-
-test "a stray line under good headings is reported with its line" {
-  file = """
-    type|reference|date|amount
-    {each("March", " ")}
-    invoice|A|2026-03-01|1,250.00
-    payment|P|2026-03-20|1,250.00
-    """
-  save("ledger.csv", file)
-  expect refusal_for("ledger.csv")
-    == "covered: a row has a different number of cells than the header, on line 2"
-}
-
-const comma_in_heading = """
-  type;reference;date;amount;Name, first
-  invoice;A;2026-03-01;1,250.00;Ann
-  payment;P;2026-03-20;1,250.00;Ann
-  """
-
-test "a file with semicolons loads, though a heading and each row have a comma" {
-  save("ledger.csv", comma_in_heading)
-  expect screen_after("ledger.csv", enter).contains("Exactly one combination")
-}
-
-test "a cell too many is reported with its line, under a heading that has a comma" {
-  save("ledger.csv", "{comma_in_heading};x")
-  expect refusal_for("ledger.csv")
-    == "covered: a row has a different number of cells than the header, on line 3"
-}
-
-// test/run.stet searches this ledger with no options.
-test "a low --memory is kept, even on a ledger of a promised size" {
-  var text = "type,reference,date,amount,discount,discount_by\npayment,P,2026-03-25,500000.00,,"
-  percent = each(4, 5, 10)
-  for number in 0..60 {
-    amount = Money.units(1_500_000 + number * number * number * 7919 % 500_000)
-    text.add("\ninvoice,I{number},2026-03-01,{amount},{percent}%,2026-03-31")
-  }
-
-  save("ledger.csv", text)
-  list = screen_after("ledger.csv --memory 1", enter)
-  expect list.contains("The search was cut short") and list.contains("Not known (60)")
-}
-
-test "a payment that's in two files is listed twice, and each keeps its own marks" {
-  save("good.csv", good_text)
-  save("p.csv", "{plain_headings}payment,P,2026-03-20,100")
-  (keys, lines) = each(
-    ("", "> 2026-03-20 100.00 P\n2026-03-20 100.00 P\n"),
-    ("{enter}x", "In no combination (1)\n> excluded A "),
-    ("{enter}x{unambiguous_escape}{down}{enter}", "Exactly one combination fits."),
-    ("{enter}x{unambiguous_escape}{down}{enter}", "In every combination (1)\n> every A "),
-  )
-  expect screen_after("good.csv p.csv", keys).contains(lines)
-}
-
-// Its third line is blank, apart from the note.
-fn noted_file(note: Str) -> Text {
-  """
-    type,reference,date,amount,note
-    invoice,A,2026-03-01,100,
-    ,,,,{note}
-    payment,P,2026-03-20,100,
-    """
-}
-
-test "a row that has text in an ignored cell alone is refused" {
-  save("ledger.csv", noted_file("checked"))
-  expect refusal_for("ledger.csv")
-    == "covered: line 3: the type has to be invoice, credit note or payment"
-}
-
-test "a row whose cells are all blank is skipped" {
-  save("ledger.csv", noted_file(""))
-  expect screen_after("ledger.csv", enter).contains("Exactly one combination fits.")
-}
-
-test "an unusual line end is reported on line 1, and before a missing column" {
-  save("ledger.csv", "\n\ntype,reference,date,no\u{2028}te")
-  expect refusal_for("ledger.csv")
-    == "covered: line 1: there's an unusual line end in the headings, but lines have to end in LF "
-      + "or CRLF"
-}
-
-// Saves an invoice in EUR, and a payment that has USD under this heading.
-fn save_two_currencies(heading: Str) {
-  save("a.csv", "type,reference,date,amount,currency\ninvoice,A,2026-03-01,100,EUR")
-  save("b.csv", "type,reference,date,amount,{heading}\npayment,P,2026-03-20,100,USD")
-}
-
-test "a column headed Currency code isn't read as a currency" {
-  save_two_currencies("Currency code")
-  expect screen_after("a.csv b.csv", enter).contains("Exactly one combination fits.")
-}
-
-test "a column headed Currency is held to an earlier file's currency" {
-  save_two_currencies("Currency")
-  expect refusal_for("a.csv b.csv")
-    == `covered: b.csv: line 2: the currency is "USD", but it's "EUR" in an earlier file. `
-      + "The files can have only one currency between them"
-}
+// Suggestions.
 
 test "an exception tells a later credit note from the invoice that has its reference" {
-  save(
-    "ledger.csv",
+  file = """
+    type,reference,date,amount
+    invoice,7,2026-03-01,100
+    CREDIT_NOTE,7,2026-03-25,30
+    payment,P,2026-03-20,70
     """
-      type,reference,date,amount
-      invoice,7,2026-03-01,100
-      CREDIT_NOTE,7,2026-03-25,30
-      payment,P,2026-03-20,70
-      """,
-  )
+  save("ledger.csv", file)
   screen = screen_after("ledger.csv", "{enter}s")
   expect screen.contains("1 of 1\n> 1 exception 2 documents invoices of 2026-03-01 to 2026-03-01\n")
   expect screen.contains("Exception: has credit note 7, dated later than the payment\n")
@@ -699,22 +736,10 @@ test "one invoice can be three exceptions, and leave nothing to suggest" {
   expect screen.contains("There's nothing to suggest")
 }
 
-test "pinning that takes away an invoice's exceptions brings a suggestion" {
+test "pinning a later invoice takes away exceptions, until its combination is suggested" {
   save("ledger.csv", four_exceptions)
   (pin, count) = each(("p", 3), ("f", 2))
   screen = screen_after("ledger.csv", "{enter}{down}{pin}s")
   expect screen.contains("1 of 1\n> {count} exceptions 2 documents")
   expect screen.contains("2026-03-01 100.00 Invoice A\n2026-03-25 200.00 Invoice E\n")
-}
-
-test "a line break in the supplier's name doesn't start a new line" {
-  save("good.csv", good_text)
-  expect printed_for("good.csv --supplier Acme\nLtd")
-    .starts_with("To: Acme\u{fffd}Ltd\n\nOur payment P of 100.00 on 2026-03-20 covered:\n")
-}
-
-test "--memory 0 is a usage error" {
-  save("good.csv", good_text)
-  expect run_with("good.csv --memory 0", "") == 2 and Stdout.out.is_empty()
-  expect Log.lines == ["covered: --memory must be 1 to 1073741824 (see --help)"]
 }
