@@ -1,11 +1,10 @@
 // Follows drawn ledgers from the files' text, through drawn keys, to every line of the screens and
 // of the explanation. The model is written from the README, and uses none of the program's code.
 import random { Rng }
-import extra/term_ui as ui
 import ./app { App }
 import ./drawn { Drawn, Paper, Remittance, Scale, cents_text, days, one_of }
 import ./samples { parse_files }
-import ./view
+import ./screens { Driver, squeezed }
 
 type Way = whole | less_discount | unpaid
 
@@ -34,12 +33,12 @@ table Key  | bytes: Str {
   undo     | "u"
   reset    | "r"
   suggest  | "s"
-  up       | "\x1b[A"
-  down     | "\x1b[B"
-  right    | "\x1b[C"
-  left     | "\x1b[D"
-  enter    | "\r"
-  escape   | "\x1b"
+  up       | screens.up
+  down     | screens.down
+  right    | screens.right
+  left     | screens.left
+  enter    | screens.enter
+  escape   | screens.escape
 }
 
 fn ways_to_pay(paper: Paper, tag: Tag, day: Size) -> List<Way> {
@@ -432,7 +431,7 @@ fn Model.preview_lines(self) -> List<Text> {
 
 // Leaves out spacing, rules and the help on keys, which other tests cover.
 fn wording(text: Str) -> List<Text> {
-  lines = text.lines().map(line => line.words().list().join(" "))
+  lines = squeezed(text).lines().map(line => Text(line))
   lines.filter(
     line => not (line.is_empty()
       or line.starts_with("─")
@@ -466,29 +465,27 @@ fn play(seed: u32, scale: Scale, max_bytes: Size, count: Size) -> Set<Text> {
   ledger = drawn.draw(edit rng, scale)
   untouched = Work { tags: ledger.papers.map(_ => Tag.untagged) }
   var model = Model { ledger, work: List.filled(ledger.payments.size, untouched) }
-  var app = App.new(parse_files(ledger.files), max_bytes, "Acme")
-  var session = ui.Session.new((140, 70 + 2 * ledger.papers.size), view.theme)
+  app = App.new(parse_files(ledger.files), max_bytes, "Acme")
+  var driver = Driver.new(app, 140, 70 + 2 * ledger.papers.size)
   var summaries = Set<Text>()
   for typed in 0..count + 3 {
     key = if typed < count { draw_key(edit rng, model) } else { Key.enter }
-    session.send_keys(key.bytes)
-    frame = session.render((edit provider) => with ui.View = edit provider { view.show(edit app) })
-    screen = wording(frame.text())
+    screen = wording(driver.press(key.bytes))
 
     model.press(key)
     if model.place == :narrowing and model.answer is none {
       // Nothing says just when memory runs out, so that one fact is taken from the program.
-      model.solve(is_cut_short: max_bytes < plenty and app.inquiry().outcome is :cut_short)
+      model.solve(is_cut_short: max_bytes < plenty and driver.app.inquiry().outcome is :cut_short)
       summaries.add(model.summary())
     }
 
     if model.place == :guessing {
-      if max_bytes < plenty and app.suggestions is :cut_short { model.guesses = none }
+      if max_bytes < plenty and driver.app.suggestions is :cut_short { model.guesses = none }
       summaries.add(model.guess_lines()[2])
     }
 
-    expect session.has_quit() == (model.place == :printed)
-    expect (app.to_print is not none) == (model.place == :printed)
+    expect driver.session.has_quit() == (model.place == :printed)
+    expect (driver.app.to_print is not none) == (model.place == :printed)
     match model.place {
       :picking => {
         payment = model.remittance()
@@ -498,7 +495,7 @@ fn play(seed: u32, scale: Scale, max_bytes: Size, count: Size) -> Set<Text> {
       :guessing => expect screen == wording(model.guess_lines().join("\n"))
       :previewing | :previewing_guess => expect screen == wording(model.preview_lines().join("\n"))
       :printed => {
-        expect wording(app.to_print else "") == wording(model.explanation_lines().join("\n"))
+        expect wording(driver.app.to_print else "") == wording(model.explanation_lines().join("\n"))
         break
       }
     }
@@ -511,11 +508,11 @@ test "a session on a few documents agrees with the model" (seed: u32) {
   _ = play(seed, :few, plenty, 50)
 }
 
-test "so does one with little memory" (seed: u32, room: u8) {
+test "a session with little memory agrees with the model" (seed: u32, room: u8) {
   _ = play(seed, :few, 2 * Int(room), 50)
 }
 
-test "so does one on dozens of documents" (seed: u32) {
+test "a session on dozens of documents agrees with the model" (seed: u32) {
   set_time_limit(120s)
   _ = play(seed, :dozens, plenty, 15)
 }

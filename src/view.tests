@@ -1,15 +1,13 @@
-// A Session runs the view with no terminal.
+// The screens of payments and documents, and the preview.
 import random { Rng }
 import ./drawn { one_of }
 import ./ledger { Ledger, Money }
 import ./samples { credit_note, invoice, march, payment_on_10th, with_discount }
+import ./screens {
+  Driver, down, end, enter, escape, home, left, page_down, page_up, right, up, without_scroll_bars,
+}
 
 const plenty = 1 << 20
-
-const down = "\x1b[B"
-const right = "\x1b[C"
-const left = "\x1b[D"
-const escape = "\x1b"
 
 // The first payment is A less its discount and the credit note, with either B or C.
 fn sample_ledger() -> Ledger {
@@ -26,24 +24,9 @@ fn sample_ledger() -> Ledger {
 
 fn sample_app(max_bytes: Size = plenty) -> App { App.new(sample_ledger(), max_bytes) }
 
-fn render(edit session: ui.Session, edit app: App) -> Text {
-  session.render((edit provider) => with ui.View = edit provider { show(edit app) }).text()
-}
-
-// Types each group of keys, and returns the screen with its runs of spaces made single.
-fn type_keys(edit app: App, groups: [Str]) -> Text {
-  var session = ui.Session.new((80, 24), theme), screen = render(edit session, edit app)
-  for keys in groups {
-    session.send_keys(keys)
-    screen = render(edit session, edit app)
-  }
-
-  screen.lines().map(line => line.words().list().join(" ")).join("\n")
-}
-
 fn screen_after(groups: [Str]) -> Text {
-  var app = sample_app()
-  type_keys(edit app, groups)
+  var driver = Driver.new(sample_app())
+  driver.press_each(groups)
 }
 
 test "the first screen lists the payments" {
@@ -53,7 +36,7 @@ test "the first screen lists the payments" {
 }
 
 test "picking a payment separates the documents" {
-  screen = screen_after(["\r"])
+  screen = screen_after([enter])
   expect screen.contains("2 combinations fit.")
   expect screen.contains("""
     In every combination (2)
@@ -68,51 +51,51 @@ test "picking a payment separates the documents" {
 }
 
 test "the arrows page through the combinations, and go round" {
-  second = screen_after(["\r", each(left, right)])
+  second = screen_after([enter, each(left, right)])
   expect second.contains("Paid in #2") and second.contains("30.00 dated later 30.00")
-  expect screen_after(["\r", right, right]).contains("Paid in #1")
+  expect screen_after([enter, right, right]).contains("Paid in #1")
 }
 
 test "it says so if nothing adds up" {
-  screen = screen_after(["\r", escape, down, "\r", right])
+  screen = screen_after([enter, escape, down, enter, right])
   expect screen.contains("No combination of these") and screen.contains("In no combination (5)")
 }
 
 test "after a search that's cut short, nothing is labeled" {
-  var app = sample_app(max_bytes: 0)
-  screen = type_keys(edit app, ["\r"])
+  var driver = Driver.new(sample_app(max_bytes: 0))
+  screen = driver.press_each([enter])
   expect screen.contains("cut short") and screen.contains("Not known (5)")
   expect not screen.contains("In every") and not screen.contains("In no")
   expect not screen.contains("every") and not screen.contains("none")
 }
 
 test "pinning a document narrows the rest, and the cursor goes with it" {
-  screen = screen_after(["\r", "np"])
+  screen = screen_after([enter, "np"])
   expect screen.contains("Exactly one combination fits.") and screen.contains("> pinned C ")
   expect screen.contains("In every combination (3)") and screen.contains("In no combination (2)")
 }
 
 test "excluding a document narrows the rest" {
-  screen = screen_after(["\r", each("nx", "l")])
+  screen = screen_after([enter, each("nx", "l")])
   expect screen.contains("In every combination (3)\nevery B ") and screen.contains("excluded C ")
 }
 
 test "a mark comes off by its own key, by undo and by reset" {
-  screen = screen_after(["\r", "nx", each("x", "u", "r", "pruuu", "nprruuu")])
+  screen = screen_after([enter, "nx", each("x", "u", "r", "pruuu", "nprruuu")])
   expect screen.contains("2 combinations fit.") and not screen.contains("excluded")
 }
 
 test "marks that can't all hold are blamed" {
-  expect screen_after(["\r", each("x", "f")]).contains("No combination fits with these pins")
+  expect screen_after([enter, each("x", "f")]).contains("No combination fits with these pins")
 }
 
 test "excluding later documents leaves a pinned one alone" {
-  screen = screen_after(["\r", "npl"])
+  screen = screen_after([enter, "npl"])
   expect screen.contains("pinned C ") and screen.contains("No unmarked document is dated after")
 }
 
 test "a missed discount can't be pinned, and the notice lasts for one key" {
-  keys: List<Str> = ["\r", down, down, down, down, "d"]
+  keys: List<Str> = [enter, down, down, down, down, "d"]
   screen = screen_after(keys)
   expect screen.contains("couldn't take a discount") and screen.contains("> none D ")
   expect not screen_after(keys + [right]).contains("couldn't take a discount")
@@ -120,54 +103,53 @@ test "a missed discount can't be pinned, and the notice lasts for one key" {
 
 test "d and f say which of two invoices had its discount taken" {
   documents = [with_discount(invoice("A", 50), 1, 10), with_discount(invoice("B", 70), 1, 10)]
-  var app = App.new(Ledger { documents, payments: [payment_on_10th(119)] }, plenty)
+  var driver = Driver.new(App.new(Ledger { documents, payments: [payment_on_10th(119)] }, plenty))
   (keys, uses) = each(("nd", "in_full discounted"), ("nf", "discounted in_full"))
-  expect type_keys(edit app, ["\r", keys]).contains("Exactly one combination")
-  expect app.inquiry().combination() is some([a, b]) and "{a.name} {b.name}" == uses
+  expect driver.press_each([enter, keys]).contains("Exactly one combination")
+  expect driver.app.inquiry().combination() is some([a, b]) and "{a.name} {b.name}" == uses
 }
 
 test "each payment keeps its own marks" {
-  expect not screen_after(["\r", "np", escape, down, "\r"]).contains("pinned")
-  expect screen_after(["\r", "np", escape, "\r"]).contains("pinned C ")
+  expect not screen_after([enter, "np", escape, down, enter]).contains("pinned")
+  expect screen_after([enter, "np", escape, enter]).contains("pinned C ")
 }
 
 test "marks let a search finish that was cut short" {
   documents = List.filled_by(12, at => invoice("I{at}", ledger.Money(10_000 + (1 << at))))
-  var app = App.new(Ledger { documents, payments: [payment_on_10th(62_000)] }, 800)
-  expect type_keys(edit app, ["\r"]).contains("cut short")
-  expect type_keys(edit app, ["xnxnxnx"]).contains("Exactly one combination")
+  var driver = Driver.new(App.new(Ledger { documents, payments: [payment_on_10th(62_000)] }, 800))
+  expect driver.press_each([enter]).contains("cut short")
+  expect driver.press_each(["xnxnxnx"]).contains("Exactly one combination")
 }
 
 test "what's printed is the combination on the screen, after a warning that others fit" {
-  var app = sample_app()
-  expect type_keys(edit app, ["\r", right, "\r"]).contains("Other combinations fit too")
-  expect app.to_print is none
+  var driver = Driver.new(sample_app())
+  expect driver.press_each([enter, right, enter]).contains("Other combinations fit too")
+  expect driver.app.to_print is none
 
-  _ = type_keys(edit app, ["\r"])
-  expect app.to_print is some(text)
+  _ = driver.press_each([enter])
+  expect driver.app.to_print is some(text)
     and text.contains("Invoice C")
     and not text.contains("Invoice B")
 }
 
 test "there's no warning for the only combination, and Esc goes back" {
-  screen = screen_after(["\r", "np\r"])
+  screen = screen_after([enter, "np{enter}"])
   expect screen.contains("Total 420.00") and not screen.contains("Other combinations")
-  expect screen_after(["\r", "np\r", escape]).contains("> pinned C ")
+  expect screen_after([enter, "np{enter}", escape]).contains("> pinned C ")
 }
 
 test "nothing can be printed without a combination" {
-  var app = sample_app(max_bytes: each(0, plenty))
-  expect type_keys(edit app, ["\r", "x\r\r"]).contains("There's no combination to print.")
-  expect app.to_print is none
+  var driver = Driver.new(sample_app(max_bytes: each(0, plenty)))
+  expect driver.press_each([enter, "x{enter}{enter}"]).contains("There's no combination to print.")
+  expect driver.app.to_print is none
 }
 
 test "after any keys, an explanation adds up" (choices: List<u8>, columns: u8, rows: u8) {
-  keys = ["p", "x", "d", "f", "l", "n", "u", "r", "\r", "\r", down, left, right, escape]
-  var app = sample_app(), session = ui.Session.new((1 + columns % 100, 1 + rows % 30), theme)
+  keys = ["p", "x", "d", "f", "l", "n", "u", "r", enter, enter, down, left, right, escape]
+  var driver = Driver.new(sample_app(), 1 + columns % 100, 1 + rows % 30)
   for choice in choices.first_items(40) {
-    session.send_keys(keys[choice % keys.size])
-    _ = render(edit session, edit app)
-    if app.screen is :preview(text) {
+    _ = driver.press(keys[choice % keys.size])
+    if driver.app.screen is :preview(text) {
       expect text.lines().any(line => line.words().list() == ["Total", "420.00"])
     }
   }
@@ -176,20 +158,20 @@ test "after any keys, an explanation adds up" (choices: List<u8>, columns: u8, r
 test "an invoice that's dated later still shows its discount" {
   var changed = sample_ledger()
   changed.documents[3] = with_discount(changed.documents[3], 3, 20)
-  var app = App.new(changed, plenty)
-  expect type_keys(edit app, ["\r"]).contains("C 2026-03-11 30.00 later, 3.00 off")
+  var driver = Driver.new(App.new(changed, plenty))
+  expect driver.press_each([enter]).contains("C 2026-03-11 30.00 later, 3.00 off")
 }
 
 test "an invoice that's dated later is flagged even if its discount was missed" {
   var changed = sample_ledger()
   changed.documents[3] = with_discount(changed.documents[3], 3, 9)
-  var app = App.new(changed, plenty)
-  expect type_keys(edit app, ["\r"]).contains("C 2026-03-11 30.00 later, 3.00 off, missed")
+  var driver = Driver.new(App.new(changed, plenty))
+  expect driver.press_each([enter]).contains("C 2026-03-11 30.00 later, 3.00 off, missed")
 }
 
 test "the document under the cursor is spelled out below the list" {
-  expect screen_after(["\r"]).contains("Invoice A, with 10.00 off if paid by 2026-03-10\n")
-  expect screen_after(["\r", down]).contains("Credit note CN\n")
+  expect screen_after([enter]).contains("Invoice A, with 10.00 off if paid by 2026-03-10\n")
+  expect screen_after([enter, down]).contains("Credit note CN\n")
 }
 
 test "references that differ only at the end can be told apart on 80 columns" {
@@ -198,8 +180,9 @@ test "references that differ only at the end can be told apart on 80 columns" {
     with_discount(invoice("INV-2026-001001", 12_000), 240, 5),
   ]
 
-  var app = App.new(Ledger { documents, payments: [payment_on_10th(12_000)] }, plenty)
-  screen = type_keys(edit app, ["\r"])
+  var driver =
+    Driver.new(App.new(Ledger { documents, payments: [payment_on_10th(12_000)] }, plenty))
+  screen = driver.press_each([enter])
   expect screen.contains("> some INV-2026-001000") and screen.contains("some INV-2026-001001")
 }
 
@@ -232,15 +215,14 @@ fn draw_ledger(edit rng: Rng) -> Ledger {
 
 // What a tall terminal shows after these keys, apart from spaces, line breaks and rules.
 fn characters_shown(loaded: Ledger, keys: Str, columns: Size) -> Text {
-  var app = App.new(loaded, plenty), session = ui.Session.new((columns, 70), theme)
-  session.send_keys(keys)
-  render(edit session, edit app).replace("─", "").words().list().join("")
+  var driver = Driver.new(App.new(loaded, plenty), columns, 70)
+  driver.press(keys).replace("─", "").words().list().join("")
 }
 
 test "80 columns or more show all that the widest terminal does" (seed: u32) {
   var rng = random.new(seed)
   (loaded, columns) = (draw_ledger(edit rng), 80 + rng.below(one_of(edit rng, [1, 60])))
-  keys = each("", "\r", "\r\r")
+  keys = each("", enter, "{enter}{enter}")
   whole = characters_shown(loaded, keys, 400)
   expect characters_shown(loaded, keys, columns) == whole and not whole.contains("…")
 }
@@ -249,15 +231,14 @@ test "the whole row under the cursor stays in view, however tall the rows are" (
   documents =
     List.filled_by(30, at => { invoice("I{at}{"-0".repeat(at % 4 * 15)}", Money(100 + at)) })
 
-  var app = App.new(Ledger { documents, payments: [payment_on_10th(215)] }, plenty)
-  var session = ui.Session.new((80, 24), theme)
-  keys = ["p", "x", "n", "u", down, down, "\x1b[A", "\x1b[H", "\x1b[F", "\x1b[5~", "\x1b[6~"]
-  session.send_keys("\r")
+  var driver = Driver.new(App.new(Ledger { documents, payments: [payment_on_10th(215)] }, plenty))
+  keys = ["p", "x", "n", "u", down, down, up, home, end, page_up, page_down]
+  _ = driver.press(enter)
   for choice in choices.first_items(20) {
-    session.send_keys(keys[choice % keys.size])
-    (_, some(from_cursor)) = render(edit session, edit app).cut('>') else panic("there's no cursor")
-    selected = documents[app.document]
-    shown = from_cursor.replace("┃", "").words().list()[1..].join("")
+    screen = without_scroll_bars(driver.press(keys[choice % keys.size]))
+    (_, some(from_cursor)) = screen.cut('>') else panic("there's no cursor")
+    selected = documents[driver.app.document]
+    shown = from_cursor.words().list()[1..].join("")
     expect shown.starts_with("{selected.reference}{selected.date}{selected.amount}")
   }
 }
