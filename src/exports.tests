@@ -3,7 +3,7 @@
 import random { Rng }
 import ./drawn { one_of }
 import ./ledger { Ledger }
-import ./samples { parse_files }
+import ./samples { parse_files, refusal }
 
 const separators: List<Str> = [",", ";", "\t", "|"]
 
@@ -59,12 +59,6 @@ fn Sheet.meaning(self) -> Ledger {
 
 fn expect_loads(file: Str, meant: Ledger) { expect parse_files([other_file, file]) == meant }
 
-// Returns the message that the file is refused with.
-fn refusal(file: Str) -> Text {
-  _ = parse_files([other_file, file]) catch e { return e.message() }
-  "it loaded"
-}
-
 test "all of a file's rows are read, or else it's refused for how its lines end" (seed: u32) {
   var rng = random.new(seed)
   var sheet = draw_sheet(edit rng)
@@ -83,7 +77,7 @@ test "all of a file's rows are read, or else it's refused for how its lines end"
     if end.ends_with("\n") {
       expect_loads(file, meant)
     } else {
-      expect refusal(file).contains("to end in LF or CRLF")
+      expect refusal([other_file, file]).contains("to end in LF or CRLF")
     }
   }
 }
@@ -126,7 +120,7 @@ test "a good file loads, whatever its ignored headings and cells hold" (seed: u3
   for separator in separators { expect_loads(sheet.file(edit rng, separator), meant) }
 }
 
-test "it does even if another separator would find the four columns too" (seed: u32) {
+test "a good file loads even if another separator would find the four columns too" (seed: u32) {
   var rng = random.new(seed)
   var sheet = draw_sheet(edit rng)
   meant = sheet.meaning()
@@ -142,7 +136,7 @@ test "a missing column is named, whatever the ignored headings and cells hold" (
   missing = replace(edit sheet.rows[0][rng.below(4)], "other")
   sheet.add_clutter(edit rng)
   for separator in separators {
-    expect refusal(sheet.file(edit rng, separator))
+    expect refusal([other_file, sheet.file(edit rng, separator)])
       == "the first line has to name a column \"{missing}\""
   }
 }
@@ -173,6 +167,6 @@ test "under good headings, the first bad row is reported with its line" (seed: u
       if rng.below(4) == 0 { later = spoiled(edit rng, later, separator, 0).0 }
     }
 
-    expect refusal(rows.join("\n")).starts_with(message)
+    expect refusal([other_file, rows.join("\n")]).starts_with(message)
   }
 }

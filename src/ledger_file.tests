@@ -2,7 +2,7 @@ import random { Rng }
 import unicode
 import ./drawn { days, one_of }
 import ./ledger { Ledger, Money }
-import ./samples { parse_files }
+import ./samples { parse_files, refusal }
 
 const header = "type,reference,date,amount,discount,discount_by\n"
 const a_payment = "payment,P,2026-03-10,5,,\n"
@@ -248,12 +248,6 @@ test "headings and types mean what a person would read them as" (seed: u32) {
   expect parse(again) == parse(plain)
 }
 
-// Returns the message that the file is refused with, or none if it loads.
-fn refusal(file: Str) -> Text? {
-  _ = parse(file) catch e { return e.message() }
-  none
-}
-
 // What a heading means to the person who wrote it.
 type Meaning = required | discount | deadline | about_discounts | unrelated
 
@@ -298,7 +292,7 @@ test "a file that speaks of discounts loads just if it has a column to read them
   if columns.any(column => column.1 == :discount) {
     expect parse(file).documents[0].discount?.amount == 10
   } else if columns.first_where(column => column.1 == :about_discounts) is some((heading, _, _)) {
-    expect refusal(file) is some(message) and message.contains("\"{heading}\"")
+    expect refusal([file]).contains("\"{heading}\"")
   } else {
     expect parse(file).documents[0].discount is none
   }
@@ -336,10 +330,10 @@ test "a file loads just if it's all in one currency, and then as if it had none"
 
   file = lines.join("\n")
   if rows.first_where(row => row.1 != rows[0].1) is some(odd) {
-    expect refusal(file) is some(message) and message.starts_with("line {odd.0}: the currency")
+    expect refusal([file]).starts_with("line {odd.0}: the currency")
     for (_, currency, written) in [rows[0], odd] {
       shown = if currency.is_empty() { "blank" } else { "\"{unicode.trim(written)}\"" }
-      expect refusal(file) is some(message) and message.contains(shown)
+      expect refusal([file]).contains(shown)
     }
   } else {
     expect parse(file) == parse(without)

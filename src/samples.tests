@@ -4,6 +4,9 @@ import ./ledger { Discount, Document, Ledger, Money, Payment }
 import ./ledger_builder { LedgerBuilder }
 import ./ledger_file
 
+// Enough memory for any search that a test expects to finish.
+pub const plenty = 64 << 20
+
 pub fn march(day: Int) -> Date { Date.of(2026, 3, day) else panic("March has no day {day}") }
 
 pub fn invoice(reference: Str, amount: Money) -> Document {
@@ -40,4 +43,10 @@ pub fn parse_files(files: [Text]) -> Ledger {
   var builder = LedgerBuilder.new()
   for text in files { ledger_file.read_into(edit builder, text) }
   builder.finish()
+}
+
+// Returns the message that the files are refused with.
+pub fn refusal(files: [Text]) -> Text {
+  _ = parse_files(files) catch e { return e.message() }
+  panic("the files weren't refused")
 }

@@ -1,9 +1,7 @@
 import random
 import ./ledger { Document, Money }
 import ./question { Item, Mark }
-import ./samples { credit_note, invoice, payment_on_10th, with_discount }
-
-const plenty = 64 << 20
+import ./samples { credit_note, invoice, payment_on_10th, plenty, with_discount }
 
 fn findings_for(question: Question) -> Findings {
   :finished(findings) = search(question, plenty) else panic("the search was cut short")

@@ -3,7 +3,7 @@
 import random { Rng }
 import ./app { App }
 import ./drawn { Drawn, Paper, Remittance, Scale, cents_text, days, one_of }
-import ./samples { parse_files }
+import ./samples { parse_files, plenty }
 import ./screens { Driver, squeezed }
 
 type Way = whole | less_discount | unpaid
@@ -456,8 +456,6 @@ fn draw_any_key(edit rng: Rng, place: Place) -> Key {
     :previewing | :previewing_guess | :printed => :escape
   }
 }
-
-const plenty = 64 << 20
 
 // Types `count` drawn keys, and then Enter until it prints. Returns the summaries that it saw.
 fn play(seed: u32, scale: Scale, max_bytes: Size, count: Size) -> Set<Text> {

@@ -1,11 +1,11 @@
 import random
 import ./question { Question }
-import ./samples { daily_invoices, invoice, payment_on_20th, with_discount }
+import ./samples { daily_invoices, invoice, payment_on_20th, plenty, with_discount }
 import ./search
 
 // Adds each combination that fits twice, in a drawn order.
 fn shortlisted(asked: Question, seed: u32) -> Likeliest {
-  :finished(findings) = search.search(asked, 1 << 20) else panic("the search was cut short")
+  :finished(findings) = search.search(asked, plenty) else panic("the search was cut short")
   var combinations = findings.combinations + findings.combinations, rng = random.new(seed)
   rng.shuffle(edit combinations)
 

@@ -2,9 +2,9 @@ import random { Rng }
 import ./drawn { one_of }
 import ./ledger { Document, Money }
 import ./question { Item, Mark }
-import ./samples { credit_note, invoice, on_day, payment_on_20th, with_discount }
+import ./samples { credit_note, invoice, on_day, payment_on_20th, plenty, with_discount }
 
-// The model is written from the ticket. It tries every combination, and uses none of the program's
+// The model is written from README.md. It tries every combination, and uses none of the program's
 // rules.
 
 fn has_earned(document: Document) -> Bool {
@@ -110,8 +110,6 @@ fn draw_question(edit rng: Rng, count: Size) -> Question {
   Question { payment: payment_on_20th(Money.units(max(cents, 4))), items }
 }
 
-const plenty = 256 << 20
-
 fn likeliest(asked: Question, max_bytes: Size = plenty) -> Likeliest {
   :found(found) = suggest(asked, max_bytes) else panic("the search was cut short")
   found
@@ -186,6 +184,9 @@ test "they agree on two dozen documents with everyday amounts" {
   expect_same_as_model(asked, found)
 }
 
+// With this much memory the tables can reach their largest, as they can with the default --memory.
+const full_table_bytes = 256 << 20
+
 // Eight credit notes, and 52 invoices that have earned their discounts, three to a day.
 fn five_dozen(
   paid: Money,
@@ -210,14 +211,15 @@ test "five dozen documents take a tenth of the steps, even if nothing fits to na
     at => (amounts[at], Money.units(amounts[at].units / 50)),
     at => amounts[52 + at],
   )
-  expect suggest(asked, plenty, default_max_steps / 10)
+  expect suggest(asked, full_table_bytes, default_max_steps / 10)
     == :found(Likeliest { listed: [], has_more: false })
 }
 
 test "millions of ties don't slow it down" {
   // Any 38 invoices fit, with three discounts missed and any four credit notes.
   asked = five_dozen(380_002.96, _ => (10_001, 1), _ => 0.01)
-  :found(found) = suggest(asked, plenty, max_steps: 100_000) else panic("it was cut short")
+  :found(found) =
+    suggest(asked, full_table_bytes, max_steps: 100_000) else panic("it was cut short")
   expect found.has_more
     and found.listed.all(it => it.score() == Score { exceptions: 3, documents: 42 })
 }
@@ -227,7 +229,7 @@ test "two invoices are found among five dozen of one day" {
   var rng = random.new(1)
   documents =
     List.filled_by(60, at => invoice("I{at}", Money.units(1_000_000 + rng.below(9_000_000))))
-  found =
-    likeliest(Question.new(payment_on_20th(documents[7].amount + documents[40].amount), documents))
+  asked = Question.new(payment_on_20th(documents[7].amount + documents[40].amount), documents)
+  found = likeliest(asked, full_table_bytes)
   expect found.listed[0].documents == 2 and found.listed[0].uses[7] == :in_full
 }

@@ -4,12 +4,12 @@ import time { Date }
 import ./app { App }
 import ./ledger { Document, Ledger, Money }
 import ./samples {
-  credit_note, daily_invoices, invoice, march, on_day, payment_on_20th, with_discount,
+  credit_note, daily_invoices, invoice, march, on_day, payment_on_20th, plenty, with_discount,
 }
 import ./screens { Driver, down, enter, escape, page_down, right, up, without_scroll_bars }
 
 // Starts on the documents' screen.
-fn opened(paid: Money, documents: [Document], max_bytes: Size = 256 << 20) -> Driver {
+fn opened(paid: Money, documents: [Document], max_bytes: Size = plenty) -> Driver {
   app = App.new(Ledger { documents, payments: [payment_on_20th(paid)] }, max_bytes)
   var driver = Driver.new(app)
   _ = driver.press(enter)

@@ -2,12 +2,10 @@
 import random { Rng }
 import ./drawn { one_of }
 import ./ledger { Ledger, Money }
-import ./samples { credit_note, invoice, march, payment_on_10th, with_discount }
+import ./samples { credit_note, invoice, march, payment_on_10th, plenty, with_discount }
 import ./screens {
   Driver, down, end, enter, escape, home, left, page_down, page_up, right, up, without_scroll_bars,
 }
-
-const plenty = 1 << 20
 
 // The first payment is A less its discount and the credit note, with either B or C.
 fn sample_ledger() -> Ledger {
