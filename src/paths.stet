@@ -1,6 +1,7 @@
 // Terms and lemmas for proving that whatever the search keeps is part of a right combination. None
 // of this runs.
 import ./question { Question, Use, cents_before, cents_of, explains, is_allowed, is_possible }
+import ./sum_set { SumSet }
 
 // Says whether these are allowed uses of the first few documents, and add up to `total`.
 pub spec fn is_start(question: Question, uses: [Use], total: Int) -> Bool {
@@ -28,6 +29,18 @@ pub spec fn leads_on(question: Question, count: Int, total: Int) -> Bool {
   any use: Use {
     is_allowed(item, use, question.payment)
       and leads_on(question, count + 1, total + cents_of(item.document, use))
+  }
+}
+
+pub spec fn all_reached(question: Question, count: Int, totals: SumSet) -> Bool {
+  every total: Int {
+    if totals.holds(total) { is_reached(question, count, total) }
+  }
+}
+
+pub spec fn all_lead_on(question: Question, count: Int, totals: SumSet) -> Bool {
+  every total: Int {
+    if totals.holds(total) { leads_on(question, count, total) }
   }
 }
 

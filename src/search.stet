@@ -3,11 +3,11 @@
 // A combination is a path of running totals, from 0 before the first document to the payment after
 // the last. Layer n is the set of totals that a path can have after n documents. The layers are
 // built from both ends until they meet, and then narrowed to the totals that lie on a whole path.
-import ./paths { is_reached, is_start, leads_on }
+import ./paths { all_lead_on, all_reached, is_start, leads_on }
 import ./question {
   Question, Use, cents_before, cents_of, explains, is_allowed, is_possible, share,
 }
-import ./sizes { is_promised, layers_limit, span }
+import ./sizes { blocks_within_reach, is_promised, max_growth, promise_for, ways_per_document }
 import ./sum_set { SumSet }
 
 // Each extra combination is only more for the clerk to page through, and no label depends on them.
@@ -76,8 +76,7 @@ pub fn search(question: Question, max_bytes: Size) -> Outcome {
   claim is_sound(question, result)
   claim if is_promised(question) and max_bytes >= sizes.enough_bytes { result is :finished(_) }
 
-  proof if is_promised(question) { sizes.layers_fit(question) }
-  layers = find_layers(question, max_bytes / sum_set.bytes_per_block) else return :cut_short
+  layers = find_layers(question, max_bytes) else return :cut_short
 
   var combinations = first_combinations(question, layers, max_offered + 1)
   has_more = combinations.size > max_offered
@@ -98,18 +97,6 @@ spec fn covers(question: Question, count: Int, totals: SumSet) -> Bool {
 spec fn all_cover(question: Question, layers: [SumSet]) -> Bool {
   layers.size == question.items.size + 1
     and every count in 0..layers.size { covers(question, count, layers[count]) }
-}
-
-spec fn all_reached(question: Question, count: Int, totals: SumSet) -> Bool {
-  every total: Int {
-    if totals.holds(total) { is_reached(question, count, total) }
-  }
-}
-
-spec fn all_lead_on(question: Question, count: Int, totals: SumSet) -> Bool {
-  every total: Int {
-    if totals.holds(total) { leads_on(question, count, total) }
-  }
 }
 
 // The layers have no total that's off every path. Nothing follows the last layer, so it needn't be
@@ -145,7 +132,7 @@ fn steps(question: Question, at: Size) -> List<Int> {
     }
   }
 
-  claim result.size <= 3
+  claim result.size <= ways_per_document
 
   item = question.items[at]
   item.allowed_uses(question.payment).map(use => share(item.document, use).units)
@@ -164,11 +151,13 @@ fn spread(totals: SumSet, offsets: [Int]) -> SumSet {
     }
   }
 
-  claim if offsets.size <= 3 { result.block_count() <= 6 * totals.block_count() }
+  claim if offsets.size <= ways_per_document {
+    result.block_count() <= max_growth * totals.block_count()
+  }
 
   var reached = SumSet.empty()
   for done, offset in offsets {
-    invariant reached.block_count() <= 2 * done * totals.block_count()
+    invariant reached.block_count() <= sum_set.max_split * done * totals.block_count()
 
     reached = reached.union(totals.shifted(offset))
   }
@@ -181,7 +170,7 @@ fn forward(question: Question, at: Size, before: SumSet) -> SumSet {
   proved require totals_fit(question) and covers(question, at, before)
   claim covers(question, at + 1, result)
   claim if all_reached(question, at, before) { all_reached(question, at + 1, result) }
-  claim result.block_count() <= 6 * before.block_count()
+  claim result.block_count() <= max_growth * before.block_count()
 
   spread(before, steps(question, at))
 }
@@ -191,7 +180,7 @@ fn backward(question: Question, at: Size, after: SumSet) -> SumSet {
   proved require totals_fit(question) and covers(question, at + 1, after)
   claim covers(question, at, result)
   claim if all_lead_on(question, at + 1, after) { all_lead_on(question, at, result) }
-  claim result.block_count() <= 6 * after.block_count()
+  claim result.block_count() <= max_growth * after.block_count()
 
   spread(after, steps(question, at).map(step => -step))
 }
@@ -217,7 +206,7 @@ spec fn are_close(question: Question, bounds: [Bounds]) -> Bool {
   every to in 0..bounds.size {
     every from in 0..=to {
       (bounds[to].high - bounds[from].high) - (bounds[to].low - bounds[from].low)
-        <= span(question, to - from)
+        <= promise_for(question).span(to - from)
     }
   }
 }
@@ -250,7 +239,7 @@ fn within_reach(question: Question, bounds: [Bounds], count: Size, totals: SumSe
 
   claim result.block_count() <= totals.block_count()
   claim if are_close(question, bounds) {
-    result.block_count() <= span(question, min(count, question.items.size - count)) / 64 + 2
+    result.block_count() <= blocks_within_reach(question, count)
   }
 
   (so_far, all) = (bounds[count], bounds[question.items.size])
@@ -261,12 +250,21 @@ fn within_reach(question: Question, bounds: [Bounds], count: Size, totals: SumSe
   )
 }
 
-// Returns none if the layers need more than `max_blocks`.
-fn find_layers(question: Question, max_blocks: Size) -> List<SumSet>? {
-  claim if result is some(found) { all_cover(question, found) and are_narrow(question, found) }
-  claim if is_promised(question) and max_blocks >= layers_limit(question, question.items.size - 1) {
-    result is not none
+// Says whether the layers up to `front` have been built from 0, and those from `back` on have been
+// built from the payment.
+spec fn are_built(question: Question, layers: [SumSet], front: Int, back: Int) -> Bool {
+  count = question.items.size
+  layers.size == count + 1 and every at in 0..=count {
+    (front < at < back or covers(question, at, layers[at]))
+      and (at > front or at == count or all_reached(question, at, layers[at]))
+      and (at < back or all_lead_on(question, at, layers[at]))
   }
+}
+
+// Returns none if the layers need more than `max_bytes`.
+fn find_layers(question: Question, max_bytes: Size) -> List<SumSet>? {
+  claim if result is some(found) { all_cover(question, found) and are_narrow(question, found) }
+  claim if is_promised(question) and max_bytes >= sizes.enough_bytes { result is not none }
 
   count = question.items.size
   bounds = running_bounds(question)
@@ -274,52 +272,26 @@ fn find_layers(question: Question, max_blocks: Size) -> List<SumSet>? {
   layers[0] = SumSet.only(0)
   layers[count] = SumSet.only(question.payment.amount.units)
 
-  // A layer can triple with each document, so the end that has fewer totals goes next.
   var front = 0, back = count, blocks = 0
   while front + 1 < back {
-    invariant every at in 0..=count {
-      if at <= front or at >= back { covers(question, at, layers[at]) }
-    }
+    invariant are_built(question, layers, front, back)
+    invariant if is_promised(question) { blocks <= sizes.most_built(question, front, back) }
 
-    invariant every at in 0..=front {
-      if at < count { all_reached(question, at, layers[at]) }
-    }
-
-    // The front layers are reached from 0, and the back ones lead to the payment.
-    invariant every at in back..=count { all_lead_on(question, at, layers[at]) }
-
-    invariant if is_promised(question) {
-      blocks
-        <= layers_limit(question, front)
-          + layers_limit(question, count - 1)
-          - layers_limit(question, back - 1)
-    }
-
-    proof sizes.few_are_reached(question, front, layers[front])
-    proof sizes.few_lead_on(question, back, layers[back])
-    spec smaller = min(layers[front].block_count(), layers[back].block_count())
-    if layers[front].block_count() <= layers[back].block_count() {
-      proof if is_promised(question) {
-        sizes.next_is_small(question, front, back, front + 1, smaller)
-      }
-
-      reached = forward(question, front, layers[front])
-      front += 1
-      layers[front] = within_reach(question, bounds, front, reached)
-      blocks += layers[front].block_count()
+    // A layer can triple with each document, so the end that has fewer totals goes next.
+    is_forward = layers[front].block_count() <= layers[back].block_count()
+    (next, reached) = if is_forward {
+      (front + 1, forward(question, front, layers[front]))
     } else {
-      proof if is_promised(question) {
-        sizes.next_is_small(question, front, back, back - 1, smaller)
-      }
-
-      reached = backward(question, back - 1, layers[back])
-      back -= 1
-      layers[back] = within_reach(question, bounds, back, reached)
-      blocks += layers[back].block_count()
+      (back - 1, backward(question, back - 1, layers[back]))
     }
 
-    proof sizes.layers_limit_grows(question, front, back - 1)
-    if blocks > max_blocks { return none }
+    proof sizes.next_is_small(question, layers, front, back, next)
+    layers[next] = within_reach(question, bounds, next, reached)
+    blocks += layers[next].block_count()
+    if is_forward { front = next } else { back = next }
+
+    proof sizes.layers_fit(question, front, back)
+    if blocks > max_bytes / sum_set.bytes_per_block { return none }
   }
 
   narrow(question, back, edit layers)

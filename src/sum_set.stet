@@ -13,6 +13,13 @@ pub type SumSet { blocks: List<Block> }
 
 pub const bytes_per_block = 16
 
+// Once they're shifted, one block's sums may straddle this many.
+pub const max_split = 2
+
+// The most blocks that a range of this width can touch. That's one for every 64 sums, and a part of
+// one at each end.
+pub spec fn blocks_across(width: Int) -> Int { width / 64 + 2 }
+
 pub spec fn SumSet.holds(self, sum: Int) -> Bool {
   claim if result { Int.min_value() <= sum <= Int.max_value() }
 
@@ -66,11 +73,8 @@ pub fn SumSet.is_empty(self) -> Bool {
 
   claim result or any sum: Int { @holds(sum) }
 
-  prove every block in @blocks {
-    if block.bits != 0 { @holds(least_sum(block)) }
-  }
-
-  @blocks.all(block => block.bits == 0)
+  prove every block in @blocks { @holds(least_sum(block)) }
+  @blocks.is_empty()
 }
 
 pub fn SumSet.block_count(self) -> Size { @blocks.size }
@@ -93,7 +97,7 @@ pub fn SumSet.near(self, low: Int, high: Int) -> SumSet {
     if result.holds(sum) { @holds(sum) }
   }
 
-  claim result.block_count() <= min(@block_count(), max(high - low, 0) / 64 + 2)
+  claim result.block_count() <= min(@block_count(), blocks_across(max(high - low, 0)))
 
   (first, last) = (low.floor_div(64), high.floor_div(64))
   blocks = @blocks.filter(block => first <= block.index <= last)
@@ -104,7 +108,7 @@ pub fn SumSet.near(self, low: Int, high: Int) -> SumSet {
 // Adds `offset` to every sum.
 pub fn SumSet.shifted(self, offset: Int) -> SumSet {
   claim every sum: Int { result.holds(sum) == @holds(sum - offset) }
-  claim result.block_count() <= 2 * @block_count()
+  claim result.block_count() <= max_split * @block_count()
 
   (words, places) = (offset.floor_div(64), offset.floor_mod(64))
   var blocks = List<Block>()
