@@ -1,9 +1,11 @@
-// Terms and lemmas for proving that the turns can build every combination with its true score. None
-// of this runs.
+// Terms and lemmas for proving that the planner's turns can build every combination with its true
+// score. None of this runs.
 import ./ledger { Document }
 import ./question { Question, Use, cents_before, cents_of, explains }
-import ./suggestion { Reason, count_of, gap_reason, has_reason, pays_after, pays_before, pays_on }
-import ./turns { Move, Phase, Sums, Turn, can_end, first_phase, whole_sums }
+import ./suggestion {
+  Reason, count_of, gap_reason, has_reason, pays_after, pays_before, pays_on, rank_of,
+}
+import ./turns { Move, Phase, Sums, Turn, can_end }
 
 // Says whether each document has one turn, with the credit notes first and then the invoices by
 // date.
@@ -21,6 +23,19 @@ pub spec fn is_turn_order(question: Question, order: [Size]) -> Bool {
 
 spec fn may_precede(one: Document, other: Document) -> Bool {
   one.kind == :credit_note or (other.kind == :invoice and one.date <= other.date)
+}
+
+pub spec fn first_phase(question: Question, uses: [Use]) -> Phase {
+  if gap_reason(question, uses) == :scattered { :scattered } else { :before }
+}
+
+pub spec fn whole_sums(question: Question, uses: [Use]) -> Sums {
+  rank = rank_of(question, uses)
+  Sums {
+    cents: question.payment.amount.units,
+    exceptions: rank.exceptions,
+    documents: rank.documents,
+  }
 }
 
 // The right guess for the document at this position.
@@ -43,7 +58,7 @@ pub spec fn phase_after(question: Question, order: [Size], uses: [Use], done: In
   phase_of(question, uses, order[done - 1])
 }
 
-pub spec fn exceptions_at(question: Question, uses: [Use], at: Int) -> Int {
+spec fn exceptions_at(question: Question, uses: [Use], at: Int) -> Int {
   Int(has_reason(question, uses, at, gap_reason(question, uses)))
     + Int(has_reason(question, uses, at, :missed_discount))
     + Int(has_reason(question, uses, at, :later))

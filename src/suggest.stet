@@ -3,6 +3,7 @@
 // It builds combinations a turn at a time, depth first, and drops each start that can no longer
 // make the shortlist.
 import ./endings { Endings, allow_all }
+import ./planner
 import ./question { Question, Use }
 import ./shortlist { Likeliest, Shortlist }
 import ./suggestion { Rank, Score, Suggestion, qualifies, rank_of }
@@ -62,7 +63,7 @@ pub fn suggest(
   claim result.are_right_for(question)
 
   table_bytes = Size.of(max_bytes - working_bytes(question.items.size)) else return :cut_short
-  plan = turns.plan(question)
+  plan = planner.plan(question)
   tables = endings.tabulate(plan, table_bytes)
   undecided = List.filled(plan.size, Use.in_full)
   var starts: List<Start> = [
