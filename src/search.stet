@@ -376,125 +376,123 @@ fn is_step(before: SumSet, offset: Int, after: SumSet) -> Bool {
 }
 
 // The start of a combination, and what it adds up to.
-data Partial { uses: List<Use>, total: Int }
+data Start { uses: List<Use>, total: Int }
 
 // Says whether these are different starts, each for `count` documents.
-spec fn are_starts(question: Question, count: Int, partials: [Partial]) -> Bool {
-  (every partial in partials {
-    partial.uses.size == count and is_start(question, partial.uses, partial.total)
+spec fn are_starts(question: Question, count: Int, starts: [Start]) -> Bool {
+  (every start in starts {
+    start.uses.size == count and is_start(question, start.uses, start.total)
   })
-    and every later in 0..partials.size {
-      every earlier in 0..later { partials[earlier].uses != partials[later].uses }
+    and every later in 0..starts.size {
+      every earlier in 0..later { starts[earlier].uses != starts[later].uses }
     }
 }
 
-spec fn has_start_of(partials: [Partial], count: Int, uses: [Use]) -> Bool {
-  0 <= count <= uses.size and any partial in partials { partial.uses == uses[..count] }
+spec fn has_start_of(starts: [Start], count: Int, uses: [Use]) -> Bool {
+  0 <= count <= uses.size and any start in starts { start.uses == uses[..count] }
 }
 
-spec fn has_every_start(question: Question, count: Int, partials: [Partial]) -> Bool {
+spec fn has_every_start(question: Question, count: Int, starts: [Start]) -> Bool {
   every uses: List<Use> {
-    if explains(question, uses) { has_start_of(partials, count, uses) }
+    if explains(question, uses) { has_start_of(starts, count, uses) }
   }
 }
 
-spec fn has_no_dead_end(question: Question, count: Int, partials: [Partial]) -> Bool {
-  every partial in partials { leads_on(question, count, partial.total) }
+spec fn has_no_dead_end(question: Question, count: Int, starts: [Start]) -> Bool {
+  every start in starts { leads_on(question, count, start.total) }
 }
 
-// Every total in a layer leads to the payment, so no partial combination is a dead end, and it's
-// enough to keep the first `limit` of them at each step.
+// Every total in a layer leads to the payment, so no start is a dead end, and it's enough to keep
+// the first `limit` of them at each step.
 fn first_combinations(question: Question, layers: [SumSet], limit: Size) -> List<List<Use>> {
   proved require all_cover(question, layers) and are_narrow(question, layers) and limit > 1
   claim every uses in result { explains(question, uses) }
   claim has_no_repeats(result)
   claim result.size >= limit or has_every_answer(question, result)
 
-  var partials: List<Partial> = [Partial { uses: [], total: 0 }]
+  var starts: List<Start> = [Start { uses: [], total: 0 }]
   for at in 0..question.items.size {
-    invariant are_starts(question, at, partials)
-    invariant if at == 0 { partials.size == 1 } else { has_no_dead_end(question, at, partials) }
-    invariant partials.size >= limit or has_every_start(question, at, partials)
+    invariant are_starts(question, at, starts)
+    invariant if at == 0 { starts.size == 1 } else { has_no_dead_end(question, at, starts) }
+    invariant starts.size >= limit or has_every_start(question, at, starts)
 
-    partials = extended(question, at, partials, layers[at + 1])
-    partials.truncate(limit)
+    starts = extended(question, at, starts, layers[at + 1])
+    starts.truncate(limit)
   }
 
   target = question.payment.amount.units
-  partials.filter(partial => partial.total == target).map(partial => partial.uses)
+  starts.filter(start => start.total == target).map(start => start.uses)
 }
 
-// Adds the document at this position to each partial combination, in each way that reaches `next`.
-fn extended(question: Question, at: Size, partials: [Partial], next: SumSet) -> List<Partial> {
-  proved require are_starts(question, at, partials)
+// Adds the document at this position to each start, in each way that reaches `next`.
+fn extended(question: Question, at: Size, starts: [Start], next: SumSet) -> List<Start> {
+  proved require are_starts(question, at, starts)
   proved require covers(question, at + 1, next) and all_lead_on(question, at + 1, next)
   claim are_starts(question, at + 1, result) and has_no_dead_end(question, at + 1, result)
-  claim if has_no_dead_end(question, at, partials) { result.size >= partials.size }
-  claim if has_every_start(question, at, partials) { has_every_start(question, at + 1, result) }
+  claim if has_no_dead_end(question, at, starts) { result.size >= starts.size }
+  claim if has_every_start(question, at, starts) { has_every_start(question, at + 1, result) }
 
-  var longer = List<Partial>()
-  for done, partial in partials {
+  var longer = List<Start>()
+  for done, start in starts {
     // Each start has a branch, so a list that was once cut at the limit never falls below it.
-    invariant if has_no_dead_end(question, at, partials) { longer.size >= done }
-    invariant every each in longer { has_start_of(partials[..done], at, each.uses) }
+    invariant if has_no_dead_end(question, at, starts) { longer.size >= done }
+    invariant every each in longer { has_start_of(starts[..done], at, each.uses) }
     invariant every uses: List<Use> {
-      if explains(question, uses) and has_start_of(partials[..done], at, uses) {
+      if explains(question, uses) and has_start_of(starts[..done], at, uses) {
         has_start_of(longer, at + 1, uses)
       }
     }
 
-    longer.append(branches(question, at, partial, next))
+    longer.append(branches(question, at, start, next))
   }
 
   longer
 }
 
-// The same, for one partial combination.
-fn branches(question: Question, at: Size, partial: Partial, next: SumSet) -> List<Partial> {
+// The same, for one start.
+fn branches(question: Question, at: Size, start: Start, next: SumSet) -> List<Start> {
   require at < question.items.size
-  proved require partial.uses.size == at and is_start(question, partial.uses, partial.total)
+  proved require start.uses.size == at and is_start(question, start.uses, start.total)
   proved require covers(question, at + 1, next) and all_lead_on(question, at + 1, next)
   claim are_starts(question, at + 1, result) and has_no_dead_end(question, at + 1, result)
-  claim every each in result { each.uses[..at] == partial.uses }
-  claim if leads_on(question, at, partial.total) { result.size > 0 }
+  claim every each in result { each.uses[..at] == start.uses }
+  claim if leads_on(question, at, start.total) { result.size > 0 }
   claim every uses: List<Use> {
-    if explains(question, uses) and uses[..at] == partial.uses {
-      has_start_of(result, at + 1, uses)
-    }
+    if explains(question, uses) and uses[..at] == start.uses { has_start_of(result, at + 1, uses) }
   }
 
   item = question.items[at]
   prove every uses: List<Use> {
-    if explains(question, uses) and uses[..at] == partial.uses {
-      next.holds(partial.total + cents_of(item.document, uses[at]))
-        and uses[..at + 1] == partial.uses + [uses[at]]
+    if explains(question, uses) and uses[..at] == start.uses {
+      next.holds(start.total + cents_of(item.document, uses[at]))
+        and uses[..at + 1] == start.uses + [uses[at]]
     }
   } by {
-    paths.same_start_same_total(question, uses, partial.uses, at)
+    paths.same_start_same_total(question, uses, start.uses, at)
   }
 
   allowed = item.allowed_uses(question.payment)
-  var longer = List<Partial>()
+  var longer = List<Start>()
   for done, use in allowed {
     invariant are_starts(question, at + 1, longer) and has_no_dead_end(question, at + 1, longer)
     invariant every each in longer {
-      each.uses[..at] == partial.uses and allowed[..done].has(each.uses[at])
+      each.uses[..at] == start.uses and allowed[..done].has(each.uses[at])
     }
 
     invariant every tried in allowed[..done] {
-      if next.holds(partial.total + cents_of(item.document, tried)) {
-        any each in longer { each.uses == partial.uses + [tried] }
+      if next.holds(start.total + cents_of(item.document, tried)) {
+        any each in longer { each.uses == start.uses + [tried] }
       }
     }
 
-    proof paths.start_grows(question, partial.uses, partial.total, use)
-    total = partial.total + share(item.document, use).units
-    if next.has(total) { longer.push(Partial { uses: partial.uses + [use], total }) }
+    proof paths.start_grows(question, start.uses, start.total, use)
+    total = start.total + share(item.document, use).units
+    if next.has(total) { longer.push(Start { uses: start.uses + [use], total }) }
   }
 
-  spec whole = paths.completed(question, partial.uses, partial.total)
-  prove if leads_on(question, at, partial.total) {
-    explains(question, whole) and whole[..at] == partial.uses
+  spec whole = paths.completed(question, start.uses, start.total)
+  prove if leads_on(question, at, start.total) {
+    explains(question, whole) and whole[..at] == start.uses
   }
 
   longer

@@ -7,7 +7,9 @@ pub const max_listed = 20
 // `has_more` says whether others qualify too.
 pub data Likeliest { listed: List<Suggestion>, has_more: Bool }
 
-// Says whether these are just the ones to list, in order, and `has_more` is right.
+// Says whether these are just the ones to list, in order, and `has_more` is right. The 20 is
+// README.md's. It isn't `max_listed`, so that a slip in the code's constant can't change what's
+// proved.
 pub spec fn Likeliest.is_right_for(self, question: Question) -> Bool {
   @listed.size <= 20
     and is_in_order(@listed)

@@ -6,8 +6,8 @@ import ./endings { Endings, allow_all }
 import ./planner
 import ./question { Question, Use }
 import ./shortlist { Likeliest, Shortlist }
-import ./suggestion { Rank, Score, Suggestion, qualifies, rank_of }
-import ./turns { Phase, Sums, Turn, can_end, is_undecided }
+import ./suggestion { Rank, Score, Suggestion, max_exceptions, qualifies, rank_of }
+import ./turns { Move, Phase, Sums, Turn, can_end, is_undecided }
 
 // A search that was cut short lists nothing, since it may not have reached the likeliest.
 pub type Suggestions = found(Likeliest) | cut_short
@@ -33,19 +33,30 @@ const documents_per_step = 256
 // early in the arrows' order as the combination could come.
 data Start { uses: List<Use>, done: Size = 0, phase: Phase, owed: Int, score: Score = Score {} }
 
-// Says whether the start can be finished as a combination of this rank.
-spec fn Start.leads_to(self, plan: [Turn], rank: Rank) -> Bool {
-  rest = Sums {
+// What the remaining turns have to add, for the start to become a combination of this rank.
+spec fn Start.still_to_add(self, rank: Rank) -> Sums {
+  Sums {
     cents: @owed,
     exceptions: rank.exceptions - @score.exceptions,
     documents: rank.documents - @score.documents,
   }
+}
 
-  can_end(plan, @done, @phase, rank.uses, rest)
+// Says whether the start can be finished as a combination of this rank.
+spec fn Start.leads_to(self, plan: [Turn], rank: Rank) -> Bool {
+  can_end(plan, @done, @phase, rank.uses, @still_to_add(rank))
     and @uses.size == rank.uses.size
     and every at in 0..@uses.size {
       @uses[at] == rank.uses[at] or (@uses[at] == :in_full and is_undecided(plan, @done, at))
     }
+}
+
+// The same, with this as the next move.
+spec fn Start.leads_by(self, move: Move, plan: [Turn], rank: Rank) -> Bool {
+  @leads_to(plan, rank)
+    and @done < plan.size
+    and rank.uses.get(plan[@done].at) == move.use
+    and can_end(plan, @done + 1, move.phase, rank.uses, @still_to_add(rank).less(move))
 }
 
 // Says whether a combination of this rank has been dealt with, or will be.
@@ -101,7 +112,9 @@ fn Start.branch(self, plan: [Turn], next: [Endings], best: Shortlist, edit start
   claim (old starts).is_prefix_of(starts)
   claim every at in (old starts).size..starts.size { starts[at].uses.size == @uses.size }
   claim every rank: Rank {
-    if rank.exceptions <= 3 and @leads_to(plan, rank) { is_in_hand(plan, best, starts, rank) }
+    if rank.exceptions <= max_exceptions and @leads_to(plan, rank) {
+      is_in_hand(plan, best, starts, rank)
+    }
   }
 
   turn = plan[@done]
@@ -110,7 +123,7 @@ fn Start.branch(self, plan: [Turn], next: [Endings], best: Shortlist, edit start
   for tried, move in reverse moves {
     invariant every rank: Rank {
       every each in tried..moves.size {
-        if rank.exceptions <= 3 and @leads_by(moves[each], plan, rank) {
+        if rank.exceptions <= max_exceptions and @leads_by(moves[each], plan, rank) {
           is_in_hand(plan, best, starts, rank)
         }
       }
@@ -125,29 +138,21 @@ fn Start.branch(self, plan: [Turn], next: [Endings], best: Shortlist, edit start
   }
 }
 
-// The same as `leads_to`, with this as the next move.
-spec fn Start.leads_by(self, move: turns.Move, plan: [Turn], rank: Rank) -> Bool {
-  rest = Sums {
-    cents: @owed,
-    exceptions: rank.exceptions - @score.exceptions,
-    documents: rank.documents - @score.documents,
-  }
-
-  @leads_to(plan, rank)
-    and @done < plan.size
-    and rank.uses.get(plan[@done].at) == move.use
-    and can_end(plan, @done + 1, move.phase, rank.uses, rest.less(move))
-}
-
 fn Start.is_hopeful(self, plan: [Turn], tables: [Endings], best: Shortlist) -> Bool {
   proved require allow_all(tables, plan, @done) and best.has_width(@uses.size)
   claim result or every rank: Rank {
-    if rank.exceptions <= 3 and @leads_to(plan, rank) { best.accounts_for(rank) }
+    if rank.exceptions <= max_exceptions and @leads_to(plan, rank) { best.accounts_for(rank) }
   }
 
   best.has_room_for(@score.plus(tables[Int(@phase)].least_score(@owed)), @uses)
 }
 
-// What the search needs besides its tables. Each turn has its moves, and may leave six starts
-// waiting.
-fn working_bytes(count: Size) -> Int { count * (3000 + 6 * count) }
+// A turn has up to seven moves from one phase, and the search goes straight on with one of them.
+const starts_left_per_turn = 6
+
+// This is a rough allowance for a turn's two dozen moves, its tables while they're empty, and the
+// starts that it leaves waiting, apart from their uses.
+const bytes_per_turn = 3000
+
+// What the search needs besides the totals in its tables. A start has a byte for each use.
+fn working_bytes(count: Size) -> Int { count * (bytes_per_turn + starts_left_per_turn * count) }

@@ -128,6 +128,8 @@ pub spec fn rank_of(question: Question, uses: [Use]) -> Rank {
   Rank { exceptions, documents: uses.count(use => use != :left_out), uses }
 }
 
+// The 3 is README.md's. It isn't `max_exceptions`, so that a slip in the code's constant can't
+// change what's proved.
 pub spec fn qualifies(question: Question, uses: [Use]) -> Bool {
   explains(question, uses) and rank_of(question, uses).exceptions <= 3
 }
