@@ -25,6 +25,9 @@ pub type Inquiry {
 // How many combinations fit.
 pub type FitCount = exactly(Size) | more_than(Size) | unknown
 
+// Whether any combination fits besides the one that the clerk chose.
+pub type Others = fit | none_fit | may_fit
+
 pub fn Inquiry.new(question: Question, max_bytes: Size) -> Inquiry {
   claim result.question == question and result.history.is_empty() and result.shown == 0
 
@@ -79,11 +82,6 @@ pub fn Inquiry.toggle(edit self, at: Size, mark: Mark) {
 pub fn Inquiry.exclude_later(edit self) -> Bool {
   claim @is_marked_from(old self, (old self).later_excluded())
   claim result == (@stored_marks() != old @stored_marks())
-
-  // No mark that the clerk gave is lost.
-  claim every at, item in old @question.items {
-    item.mark == :unmarked or @stored_marks().get(at) == item.mark
-  }
 
   marks = @question.items.map(item => {
     is_later = item.document.date > @question.payment.date
@@ -211,20 +209,19 @@ pub spec fn are_different_answers(question: Question, answers: [List<Use>], coun
     and every uses in answers { explains(question, uses) }
 }
 
-// Says whether the preview needs its warning.
-pub fn Inquiry.has_several(self) -> Bool {
-  claim if @combination() is some(chosen) {
-    result == any other: List<Use> { explains(@question, other) and other != chosen }
-  }
+// Decides the preview's warning.
+pub fn Inquiry.others(self) -> Others {
+  claim (result == :may_fit) == (@outcome is :cut_short)
 
-  // That goes for a suggested combination too, which the arrows may not offer.
+  // The chosen combination may be a suggestion, which the arrows needn't offer.
   claim every chosen: List<Use> {
     if explains(@question, chosen) and @outcome is :finished(_) {
-      result == any other: List<Use> { explains(@question, other) and other != chosen }
+      (result == :fit) == any other: List<Use> { explains(@question, other) and other != chosen }
     }
   }
 
-  @outcome is :finished(findings) and findings.combinations.size > 1
+  :finished(findings) = @outcome else return :may_fit
+  if findings.combinations.size > 1 { :fit } else { :none_fit }
 }
 
 pub fn Inquiry.suggestions(self) -> Suggestions {

@@ -161,10 +161,12 @@ fn preview_screen(edit app: App, text: Str) {
   proved require app.screen is :preview(stored) | :suggestion_preview(stored) and stored == text
 
   ui.label("Explanation for the supplier", style: bold)
-  if app.inquiry().has_several() {
-    ui.text("Other combinations fit too. Check that this is the one that was paid.", warning)
-  } else if app.inquiry().fit_count() is :unknown {
-    ui.text("Other combinations may fit too. Check that this is the one that was paid.", warning)
+  match app.inquiry().others() {
+    :fit =>
+      ui.text("Other combinations fit too. Check that this is the one that was paid.", warning)
+    :may_fit =>
+      ui.text("Other combinations may fit too. Check that this is the one that was paid.", warning)
+    :none_fit => {}
   }
 
   ui.separator()
