@@ -18,8 +18,8 @@ pub type App {
   pub readonly document: Size = 0,
   // By payment, so that the work on one is still there after a look at another.
   pub readonly inquiries: Map<Size, Inquiry> = Map(),
-  // What `suggest` last found, and the position of the one that's selected.
-  pub readonly suggestions: Suggestions = :cut_short,
+  // What `suggest` last found, or none before it has run, and the position of the selected one.
+  pub readonly suggestions: Suggestions? = none,
   pub readonly suggestion: Size = 0,
   // Why the last key did nothing, or empty.
   pub notice: Text = "",
@@ -50,11 +50,13 @@ pub type App {
   }
   // Nor are the suggestions, and their preview is of the one that's selected.
   claim if @screen is :suggestions | :suggestion_preview(_) {
-    @inquiries.get(@payment) is some(inquiry) and @suggestions.are_right_for(inquiry.question)
+    @inquiries.get(@payment) is some(inquiry)
+      and @suggestions is some(suggestions)
+      and suggestions.are_right_for(inquiry.question)
   }
   claim if @screen is :suggestion_preview(text) {
     @inquiries.get(@payment) is some(inquiry)
-      and @suggestions.combination(@suggestion) is some(uses)
+      and @suggestions?.combination(@suggestion) is some(uses)
       and explains(inquiry.question, uses)
       and explanation.write(inquiry.question, uses, @supplier) == text
   }
@@ -196,9 +198,9 @@ pub fn App.select_suggestion(edit self, at: Size) {
 pub fn App.preview_suggestion(edit self) {
   proved require @screen is :suggestions
   claim @suggestions == old @suggestions and @suggestion == old @suggestion
-  claim (@screen is :suggestion_preview(_)) == (@suggestions.combination(@suggestion) is not none)
+  claim (@screen is :suggestion_preview(_)) == (@suggestions?.combination(@suggestion) is not none)
 
-  if @suggestions.combination(@suggestion) is some(uses) {
+  if @suggestions?.combination(@suggestion) is some(uses) {
     @screen = :suggestion_preview(explanation.write(@inquiry().question, uses, @supplier))
   }
 }
@@ -211,7 +213,7 @@ pub fn App.confirm(edit self) {
     @inquiry().combination() is some(uses)
       and @to_print == explanation.write(@inquiry().question, uses, @supplier)
   } else {
-    @suggestions.combination(@suggestion) is some(uses)
+    @suggestions?.combination(@suggestion) is some(uses)
       and @to_print == explanation.write(@inquiry().question, uses, @supplier)
   }
 

@@ -73,7 +73,7 @@ fn row(document: Document, use: Use) -> List<Text> {
 
   (full, paid) = (document.signed_amount(), share(document, use))
   [
-    "{document.kind.title} {document.reference}",
+    document.name(),
     "{document.date}",
     money_text(full),
     if use == :discounted { money_text(paid - full) } else { "" },

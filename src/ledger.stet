@@ -26,6 +26,9 @@ pub data Payment { reference: Text, date: Date, amount: Money } where amount > 0
 
 pub data Ledger { documents: List<Document>, payments: List<Payment> }
 
+// As in "Credit note CN-1". The reference alone won't do, since an invoice may have the same one.
+pub fn Document.name(self) -> Text { "{@kind.title} {@reference}" }
+
 // The amount as it counts toward a payment, which is negative for a credit note.
 pub fn Document.signed_amount(self) -> Money {
   match @kind {

@@ -478,7 +478,7 @@ fn play(seed: u32, scale: Scale, max_bytes: Size, count: Size) -> Set<Text> {
     }
 
     if model.place == :guessing {
-      if max_bytes < plenty and driver.app.suggestions is :cut_short { model.guesses = none }
+      if max_bytes < plenty and driver.app.suggestions is some(:cut_short) { model.guesses = none }
       summaries.add(model.guess_lines()[2])
     }
 

@@ -68,8 +68,7 @@ fn details(question: Question, suggestion: Suggestion) {
   for at, use in suggestion.uses {
     if use == :left_out { continue }
     document = question.items[at].document
-    name = "{document.kind.title} {document.reference}"
-    rows.push(["{document.date}", money_text(share(document, use)), name])
+    rows.push(["{document.date}", money_text(share(document, use)), document.name()])
   }
 
   for at, row in unicode.format_table(rows, [:left, :right]).lines() {

@@ -118,7 +118,8 @@ fn suggestions_screen(edit app: App) {
   ui.text(heading(app.inquiry().question.payment), style: bold)
   ui.text("Suggestions are only likely. {fits_in_all(app.inquiry().fit_count())}")
   ui.separator()
-  match app.suggestions {
+  suggestions = app.suggestions else panic("this screen only opens after their search")
+  match suggestions {
     :cut_short =>
       no_suggestions("The search for suggestions was cut short. Pin or exclude some documents.")
     :found(likeliest) if likeliest.listed.is_empty() =>
@@ -188,9 +189,8 @@ fn heading(payment: Payment) -> Text {
 
 // The list has no room for a deadline.
 fn details(document: Document) -> Text {
-  name = "{document.kind.title} {document.reference}"
-  terms = document.discount else return name
-  "{name}, with {money_text(terms.amount)} off if paid by {terms.deadline}"
+  terms = document.discount else return document.name()
+  "{document.name()}, with {money_text(terms.amount)} off if paid by {terms.deadline}"
 }
 
 fn summary(inquiry: Inquiry) {
