@@ -2,8 +2,8 @@
 
 ## Rules that must always hold
 1. Every combination that's offered, suggested or printed adds up to the payment, to the cent. It
-   uses no invoice or credit note twice, even if two of my files list it. It takes a discount only if
-   the payment met its deadline. It has what I pinned, and nothing that I excluded.
+   uses no invoice or credit note twice, even if two of my files list it. It takes a discount only
+   if the payment met its deadline. It has what I pinned, and nothing that I excluded.
 2. What's labeled "in every combination" or "in none" really is, and what's labeled "in some" is in
    some and not in all. If I'm told how many combinations fit, that's true. If the search is cut
    short, nothing is labeled certain or impossible.
@@ -20,7 +20,8 @@
    rest.
 9. A file that has rows is never taken for one that has only headings, so long as its lines end in
    LF, CRLF, a lone CR or one of the six characters that README.md lists.
-10. If my headings are good, what's in the rows never gets them blamed, and a good file always loads.
+10. If my headings are good, what's in the rows never gets them blamed, and a good file always
+    loads.
 11. If a heading says "discount" and that file has no `discount` column, I'm never given an answer
     that ignores it. An empty `discount_by` column alone is fine.
 12. Amounts that my files' `currency` columns put in different currencies are never added up or
@@ -48,11 +49,10 @@
 - An amount can't be zero. Within each file, credit notes, and payments, may be all negative or all
   positive, but not mixed.
 - The amounts in all the files can total 10,000,000,000,000,000 at most, so that the sums are exact.
-- Only an invoice can have a discount, and it's less than the invoice. A percentage is rounded to the
-  nearest cent, and a half goes up. One that rounds to nothing is no discount.
+- Only an invoice can have a discount, and it's less than the invoice. A percentage is rounded to
+  the nearest cent, and a half goes up. One that rounds to nothing is no discount.
 
 ### Searching
-- There are no part payments. A document is settled whole or not at all.
 - An earned discount needn't have been taken, so the invoice is tried both in full and less its
   discount. The payment's date in the file decides whether it was earned.
 - Documents that are dated after the payment are searched like the rest, and flagged.
@@ -60,10 +60,10 @@
 - Each payment is explained by itself, so one invoice can be "in every combination" for two of them.
   Each keeps its own marks until the program ends. Nothing is saved, so take settled documents out
   of the files before you explain the next payment.
-- In a suggestion, one invoice can be up to three exceptions: scattered, a missed discount and later.
+- In a suggestion, one invoice can be up to three exceptions: scattered, a missed discount and
+  later.
 - The search for suggestions is cut short rather than outgrow `--memory`.
 
 ### The screen
 - A reference is never cut short. If it's too long for its column, the row's figures move down a
   line. On 80 columns, the figures fit if the amounts are below ten million.
-- Any offered combination can be printed, even if others fit too.

@@ -1,37 +1,85 @@
 # What This Payment Covered
 
 An old payment is on a supplier's statement, with no note of what it settled. This terminal program
-finds the combinations of open invoices and credit notes that add up to it, allowing for early
-payment discounts. It separates the documents that are in every combination, in some and in none.
-Pin or exclude documents until you have the right combination, and print it for the supplier.
+helps a clerk find out. It finds the combinations of open invoices and credit notes that add up to
+the payment, allowing for early payment discounts, and it shows which documents are in every
+combination, in some and in none. You pin or exclude documents until you have the right
+combination, and then print it for the supplier.
+
+It's proved that every combination adds up to the cent, and that the three groups are right. Reading
+your files and drawing the screen are only tested. The last three sections say more.
+
+## An example
+
+The file examples/march.csv has a supplier's open documents, and one payment to explain:
+
+    type,reference,date,amount,discount,discount_by
+    invoice,INV-1,2026-03-01,500.00,2%,2026-03-11
+    invoice,INV-2,2026-03-02,30.00,,
+    credit note,CN-1,2026-03-03,100.00,,
+    invoice,INV-3,2026-03-05,75.00,,
+    invoice,INV-4,2026-03-12,30.00,,
+    payment,BACS 7,2026-03-10,420.00,,
+
+Build the program and start it, from the project's folder:
 
     stet build
-    tmp/main examples/ledger.csv
-    tmp/main examples/ledger.csv --supplier "Acme Ltd" > explanation.txt
-    tmp/main invoices.csv credits.csv payments.csv
+    tmp/main examples/march.csv --supplier "Acme Ltd" > tmp/explanation.txt
 
-To try it, press Enter to pick the first payment, which four combinations fit. Press `l` to exclude
-what's dated after it, and `n` and `p` to pin one of two equal invoices. Enter then shows the
-explanation, and Enter again prints it to standard output and quits.
+Press Enter to pick the payment. The screen then sorts the documents into three groups, and its last
+column shows what the first combination pays on each:
+
+    Payment of 420.00 on 2026-03-10, BACS 7
+    2 combinations fit.
+    ────────────────────────────────────────────────────────────────────────────────
+                Document               Date         Amount               Paid in #1
+    In every combination (2)
+     > every    INV-1                 2026-03-01   500.00    10.00 off      490.00
+       every    CN-1                  2026-03-03  -100.00                  -100.00
+    In some combinations (2)
+       some     INV-2                 2026-03-02    30.00                    30.00
+       some     INV-4                 2026-03-12    30.00  dated later
+    In no combination (1)
+       none     INV-3                 2026-03-05    75.00
+
+The payment could have covered either INV-2 or INV-4, but INV-4 is dated after it. Press `l` to
+exclude it, which leaves exactly one combination. Press Enter to preview the explanation, and Enter
+again to print it and quit. It goes to standard output, so tmp/explanation.txt now holds this:
+
+    To: Acme Ltd
+
+    Our payment BACS 7 of 420.00 on 2026-03-10 covered:
+
+    Document          Date         Amount  Discount     Paid
+    Invoice INV-1     2026-03-01   500.00    -10.00   490.00
+    Invoice INV-2     2026-03-02    30.00              30.00
+    Credit note CN-1  2026-03-03  -100.00            -100.00
+    Total                                             420.00
+
+    Early payment discounts were taken within their terms:
+      INV-1: 10.00 off if paid by 2026-03-11
+
+    Please apply the payment to these documents on our account.
+
+You can also name several files. These three have the same rows between them, and without the `>`
+the explanation is printed on the terminal:
+
+    tmp/main examples/invoices.csv examples/credits.csv examples/payments.csv
 
 ## The files
 
-One supplier's open documents and unexplained payments, as CSV in UTF-8:
+The files hold one supplier's open documents and unexplained payments, as CSV in UTF-8. Each needs
+the columns `type`, `reference`, `date` and `amount`. A row's type is `invoice`, `credit note` or
+`payment`, and a date is written like 2026-03-31.
 
-    type,reference,date,amount,discount,discount_by
-    invoice,INV-1,2026-03-01,100.00,2%,2026-03-11
-    credit note,CN-1,2026-03-03,20.00,,
-    payment,BACS 7,2026-03-10,78.00,,
-
-A discount is a percentage or an amount, and `discount_by` is the last day that earns it. Those two
-columns are optional. But a file with no `discount` column is refused if any heading other than
+A `discount` is a percentage or an amount, and `discount_by` is the last day that earns it. Those
+two columns are optional. But a file with no `discount` column is refused if any heading other than
 `discount_by` contains "discount", as "Discount %" does.
 
 A `currency` column is optional too. Any other columns are ignored.
 
 The separator is a comma, a semicolon, a tab or a bar: whichever divides the headings so that they
-name `type`, `reference`, `date` and `amount`. A cell that holds that separator, a quote or a line
-break has to be quoted.
+name the four columns. A cell that holds that separator, a quote or a line break has to be quoted.
 
 Lines have to end in LF or CRLF. A file whose lines end in a lone CR is refused, and so is one with
 U+000B, U+000C, U+001E, U+0085, U+2028 or U+2029 in a heading. Those six do no harm in an ignored
@@ -51,6 +99,13 @@ Name one file or several, to work on all of their documents and payments togethe
 
 ## What can catch you out
 
+- **A part payment can fit by chance,** even as "exactly one" combination. The program takes each
+  document to be settled whole or not at all.
+- **Void invoices, other suppliers' rows and refunds aren't recognized.** Take them out of the files
+  first, or they may count as open documents and payments.
+- **The references 00123 and 123 are two documents,** so an invoice can count twice if a spreadsheet
+  has dropped its zeros in one file.
+- **The type `credit` means a credit note,** even if your statement uses it for money received.
 - **A percentage is rounded on each invoice,** never on their total. Two invoices of 100.25 with 2%
   off come to 196.48. If the payer took 2% off the total and paid 196.49, they don't fit.
 - **A percentage needs its % sign.** A discount of 2 is 2.00 off, and 0.02 is two cents.
@@ -63,8 +118,8 @@ Name one file or several, to work on all of their documents and payments togethe
 - **Discounts under a heading such as "Terms" aren't seen.** Those invoices are only tried in full,
   so move their terms to `discount` and `discount_by`. If the file has a `discount` column, even an
   empty one, a column such as "Discount %" isn't seen either.
-- **Quitting without printing leaves a redirected file empty,** even if it held an earlier
-  explanation.
+- **Quitting without printing has exit code 0,** just as printing does. It leaves a redirected file
+  empty, even if that held an earlier explanation.
 
 ## Keys
 
@@ -81,27 +136,35 @@ Name one file or several, to work on all of their documents and payments togethe
 | `s` | Suggests the likely combinations |
 | Esc, `q` | Goes back, or quits |
 
+← and → offer 200 combinations at most. The oldest document on which two differ puts them in order:
+paid in full comes first, then discounted, and then left out. You can print any of them, and the
+preview warns you if others fit too.
+
 ## Suggestions
 
 With a few dozen documents, hundreds of combinations may fit by chance. But a real payment is
 usually a run of invoices with a few held back, or just two or three invoices. Press `s` to list the
 combinations that look like that, under your pins and exclusions. They come from all that fit, and
-have three exceptions at most. Each of these is one:
+have three exceptions at most. Each of these is one exception:
 
 - **A skipped invoice** is left out, isn't excluded, and is dated strictly between the combination's
   oldest and newest invoices. If more are skipped than paid, the paid ones are counted instead, as
-  **scattered**.
+  **scattered**. A credit note is never skipped, and doesn't set those dates.
 - **A missed discount** was earned, but the invoice is paid in full and isn't pinned with `f`.
-- **A later document** is dated after the payment, and isn't pinned.
+- **A later document** is dated after the payment, and isn't pinned in any way.
 
-Fewest exceptions come first, then fewest documents, and then the order of ← →. At most 20 are
-listed. ↑ ↓ selects one, and its exceptions and documents are shown below the list, where PgUp and
-PgDn scroll them. Enter shows its explanation, and Enter again prints it. Esc goes back, and looking
-changes none of your marks.
+Those with the fewest exceptions come first, then those with the fewest documents, and then the
+order of ← → decides. At most 20 are listed, and the screen says if more qualify. ↑ ↓ selects one,
+and its exceptions and documents are shown below the list, where PgUp and PgDn scroll them. Enter
+shows its explanation, and Enter again prints it. Esc goes back, and looking changes none of your
+marks.
 
-To try it, pick the first payment in examples/ledger.csv and press `s`. Two of its four combinations
-are suggested, each with three scattered invoices. The second payment has exactly one combination,
-which isn't suggested.
+To try it, start the program on a longer ledger:
+
+    tmp/main examples/ledger.csv
+
+Pick the first payment and press `s`. Two of its four combinations are suggested, each with three
+scattered invoices. The second payment has exactly one combination, which isn't suggested.
 
 **A suggestion is only a guess, and the true combination may not be suggested at all,** as when four
 scattered invoices were paid. If you know that an invoice was held back, exclude it, and it's no
@@ -125,10 +188,10 @@ cut short too, within about ten seconds. It then says so and lists nothing.
 The proofs take the documents and payments as they were read, and each row as a different document.
 Reading your files' rows correctly is only tested, and so are drawing and printing the answers.
 
-**Loading:** work begins only once every file that you named has been read and accepted. If loading
-fails, there's a message and exit code 1, and no screen or explanation follows.
+**Loading is all or nothing.** Work begins only once every file that you named has been read and
+accepted. If loading fails, there's a message and exit code 1, and no screen or explanation follows.
 
-**The search,** for the current pins and exclusions:
+**The search** keeps these rules, for the current pins and exclusions:
 
 - Every offered combination adds up to the payment to the cent, uses each document once at most,
   takes a discount only if the payment met its deadline, and respects the pins and exclusions.
@@ -145,7 +208,7 @@ fails, there's a message and exit code 1, and no screen or explanation follows.
 - The default `--memory` is enough for any 60 documents of up to 20,000 each, and any 36 of up to
   100,000. Given that much, the search isn't cut short on them.
 
-**The suggestions,** unless their search says that it was cut short:
+**The suggestions** keep these rules, unless their search says that it was cut short:
 
 - Each one fits, by the same rules as an offered combination, and has three exceptions at most. Its
   list of exceptions, its number of documents and its two dates are right.
@@ -156,7 +219,7 @@ fails, there's a message and exit code 1, and no screen or explanation follows.
 - Those on the screen are for the current marks. Listing, selecting and previewing them changes no
   mark, label or count, nor what undo does or the combination that the arrows show.
 
-**The marks:**
+**The marks** keep these rules:
 
 - Pinning or excluding a document changes its mark as asked, and no other. `d` and `f` are refused
   if the payment couldn't take a discount on it, and only then.
@@ -168,7 +231,7 @@ fails, there's a message and exit code 1, and no screen or explanation follows.
 - No other command changes a mark, and none changes a document, a payment or another payment's
   marks. Each payment starts with no marks, and is searched against every document that was read.
 
-**The explanation:**
+**The explanation** keeps these rules:
 
 - The preview is of the combination or the suggestion that you chose. There's no explanation to
   print until you confirm a preview, and then it's that one.
@@ -184,19 +247,20 @@ on the screen.
 
 ## What's only tested
 
-- That `--memory` is what the search is given, and the order in which combinations are offered. The
-  search is compared with trying everything, on up to 32 documents of up to 2,520 each. Its time was
-  measured by hand.
-- That the search for suggestions finishes in good time. Its memory is estimated, and was measured
-  by hand. Its list is also compared with trying everything, on up to 24 documents.
-- The words for each exception, and the warning that other combinations may fit.
-- Reading the files, which includes finding each one's separator, putting their rows together in
-  order, rounding a percentage, and refusing other line ends, a document that's listed twice, a
-  second currency or discounts under another heading. Which file and line a message names is only
-  tested too.
-- Which command each key gives, where the cursor and the arrows go, and the drawing of the screens.
-- How amounts are written, the explanation's layout, dates and notes on discount terms, the rest of
-  its wording, and that the text which you confirmed is what reaches standard output.
+- It's only tested that `--memory` is what the search is given, and that combinations are offered in
+  the right order. The search is compared with trying everything, on up to 32 documents of up to
+  2,520 each. Its time was measured by hand.
+- It's only tested that the search for suggestions finishes in good time. Its memory is estimated,
+  and was measured by hand. Its list is also compared with trying everything, on up to 24 documents.
+- Reading the files is only tested. That includes finding each one's separator, putting their rows
+  together in order, rounding a percentage, and refusing other line ends, a document that's listed
+  twice, a second currency or discounts under another heading. It also includes which file and line
+  a message names.
+- The screens are only tested. That includes how they're drawn, which command each key gives, where
+  the cursor and the arrows go, the words for each exception, and the warning that other
+  combinations may fit.
+- The explanation's layout, dates, notes on discount terms and other wording are only tested. So is
+  how amounts are written, and that the text which you confirmed is what reaches standard output.
 
 src/session.tests follows random ledgers of up to 60 documents, with percentages and deadlines, from
 the text of up to five files through random keys. After each key it compares the list, the

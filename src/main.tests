@@ -233,6 +233,28 @@ test "a line break in the supplier's name doesn't start a new line" {
     .starts_with("To: Acme\u{fffd}Ltd\n\nOur payment P of 100.00 on 2026-03-20 covered:\n")
 }
 
+const examples = embed "../examples/"
+
+test "the example in README.md prints what it shows, from one file or from three" {
+  for (name, bytes) in examples { Fs.files[name] = copy bytes }
+  expect run_with(each("march.csv", three_files), "{enter}l{enter}{enter}") == 0
+  expect printed() == """
+    Our payment BACS 7 of 420.00 on 2026-03-10 covered:
+
+    Document          Date         Amount  Discount     Paid
+    Invoice INV-1     2026-03-01   500.00    -10.00   490.00
+    Invoice INV-2     2026-03-02    30.00              30.00
+    Credit note CN-1  2026-03-03  -100.00            -100.00
+    Total                                             420.00
+
+    Early payment discounts were taken within their terms:
+      INV-1: 10.00 off if paid by 2026-03-11
+
+    Please apply the payment to these documents on our account.
+
+    """
+}
+
 // Files and rows that can't be used.
 
 test "the program says so if its file is missing" {
