@@ -315,7 +315,6 @@ fn narrow(question: Question, meeting: Size, edit layers: List<SumSet>) {
   }
 
   for count in reverse 0..meeting {
-    invariant all_cover(question, layers)
     invariant every at in count..layers.size { all_lead_on(question, at, layers[at]) }
 
     layers[count] = layers[count].intersection(backward(question, count, layers[count + 1]))

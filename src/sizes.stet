@@ -78,14 +78,14 @@ pub proof fn layers_fit(question: Question, front: Int, back: Int) {
 
   spec promise = promise_for(question)
   most_up_to_grows(promise, front, back - 1)
+
+  // A shorter ledger has only some of the layers that the promise allows for.
   if is_promised(question) {
     most_up_to_grows(promise, question.items.size - 1, promise.documents - 1)
   }
 
   // The prover adds up the limits of each promise in turn.
-  prove promise.most_up_to(promise.documents - 1) <= enough_bytes / sum_set.bytes_per_block by {
-    cases promise
-  }
+  prove promise.most_up_to(promise.documents - 1) <= enough_bytes / sum_set.bytes_per_block
 }
 
 proof fn most_up_to_grows(promise: Promise, count: Int, later: Int) {
